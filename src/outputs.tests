@@ -1,0 +1,57 @@
+import ./helpers { printing, with_files }
+
+fn sentences(expected: Output, found: Output) -> List<Text> {
+  differences(expected, found).map(one => one.sentence())
+}
+
+test "missing and leftover files are differences" {
+  both = with_files([("a", "1"), ("b", "2")])
+  one = with_files([("a", "1")])
+  expect sentences(both, one) == ["b is missing"]
+  expect sentences(one, both) == ["the folder has b left over"]
+}
+
+test "so are a file's kind and mode" {
+  expected = with_files([("a", "")])
+  var found = with_files([])
+  found.entries["a"] = Entry { kind: :folder }
+  expect sentences(expected, found) == ["a is a folder instead of a file"]
+  found.entries["a"] = Entry { mode: 0o600 }
+  expect sentences(expected, found) == ["a has mode 600 instead of 644"]
+}
+
+test "standard error may gain text, but not lose it" {
+  expected = Output { stderr: "3 passed\n".bytes }
+  expect sentences(expected, Output { stderr: "warning\n3 passed\n".bytes }).is_empty()
+  expect sentences(expected, Output { stderr: "2 passed\n".bytes }) == [`standard error lacks "3"`]
+}
+
+test "renamed files are matched by contents first" {
+  expect sentences(with_files([("a", "1"), ("b", "2")]), with_files([("c", "2"), ("d", "1")]))
+    == ["a is missing, and d is there instead", "b is missing, and c is there instead"]
+}
+
+test "and then by extension" {
+  found = sentences(with_files([("1.csv", "x"), ("2.log", "y")]), with_files([("3.log", "")]))
+  expect found[..3]
+    == ["1.csv is missing", "2.log is missing, and 3.log is there instead", "2.log is empty"]
+}
+
+// With so few names and contents, two generated folders often overlap.
+type Letter = a | b | c
+
+fn folder_of(files: [(Letter, Letter)]) -> Output {
+  with_files(files.map(((path, text)) => (path.name[..], text.name[..])))
+}
+
+test "only equal folders have no differences" (
+  left: List<(Letter, Letter)>,
+  right: List<(Letter, Letter)>,
+) {
+  expect differences(folder_of(left), folder_of(right)).is_empty()
+    == (folder_of(left) == folder_of(right))
+}
+
+test "only equal standard outputs have no differences" (left: List<u8>, right: List<u8>) {
+  expect differences(printing(left), printing(right)).is_empty() == (left == right)
+}
