@@ -1,0 +1,87 @@
+import ./helpers { printing, with_files }
+
+fn learned_from(healthy: [Output]) -> Baseline {
+  var baseline = Baseline.new(healthy[0])
+  for output in healthy[1..] { baseline.learn(output) }
+  baseline
+}
+
+fn accepts(healthy: [Str], found: Str) -> Bool {
+  learned_from(healthy.map(text => printing(text))).unexplained(printing(found)).is_empty()
+}
+
+test "a timestamp is excused, and the rest of its line isn't" {
+  healthy = ["09:59:58 count=5\n", "09:59:59 count=5\n"]
+  expect accepts(healthy, "10:00:00 count=5\n")
+  expect not accepts(healthy, "10:00:00 count=4\n")
+  expect not accepts(healthy, " count=5\n")
+  expect not accepts(healthy, "error count=5\n")
+  expect not accepts(healthy, "10:00:00 count=5")
+}
+
+test "the same goes for JSON on one line" {
+  healthy = [`{"pid":99,"rows":[1,2]}`, `{"pid":100,"rows":[1,2]}`]
+  expect accepts(healthy, `{"pid":12345,"rows":[1,2]}`)
+  expect not accepts(healthy, `{"pid":101,"rows":[1]}`)
+  expect not accepts(healthy, `{"pid":101,"rows":[2,1]}`)
+}
+
+test "a steady number isn't excused by a varying one that once had its value" {
+  expect not accepts(["took 5 count 5\n", "took 6 count 5\n"], "took 5 count 4\n")
+}
+
+test "lines that change their order still all have to be there" {
+  healthy = ["a 1\nb 2\nc 3\n", "b 2\nc 3\na 1\n"]
+  expect accepts(healthy, "c 3\nb 2\na 1\n")
+  expect not accepts(healthy, "c 3\na 1\n")
+  expect not accepts(healthy, "c 3\nc 3\na 1\n")
+  expect not accepts(healthy, "c 2\nb 3\na 1\n")
+}
+
+test "a result is checked after any amount of progress" {
+  healthy = ["tick\ntick\nat 10 sum 7\n", "tick\nat 11 sum 7\n"]
+  expect accepts(healthy, "tick\ntick\ntick\nat 12 sum 7\n")
+  expect not accepts(healthy, "tick\ntick\ntick\nat 12 sum 0\n")
+  expect not accepts(healthy, "tick\ntick\n")
+}
+
+test "output that's never the same still can't vanish" {
+  healthy = ["one two three four five six", "a b c d e"]
+  expect accepts(healthy, "p q r s t u v")
+  expect not accepts(healthy, "p")
+  expect not accepts(healthy, "")
+}
+
+test "a binary file is checked around a varying header" {
+  healthy = ["\0BIN1111payload", "\0BIN1112payload"]
+  expect accepts(healthy, "\0BIN2222payload")
+  expect not accepts(healthy, "\0BIN2222pay\0oad")
+  expect not accepts(healthy, "\0BIN2222payloa")
+}
+
+test "a file is checked even if its name and its folder's vary" {
+  baseline = learned_from([with_files([("t.Ab/1.out", "ok")]), with_files([("t.Cd/2.out", "ok")])])
+  expect baseline.unexplained(with_files([("t.Ef/3.out", "ok")])).is_empty()
+  expect not baseline.unexplained(with_files([("t.Ef/3.out", "o")])).is_empty()
+  expect not baseline.unexplained(with_files([])).is_empty()
+}
+
+test "no healthy run looks damaged" (first: Output, others: List<Output>) {
+  baseline = learned_from([first] + others)
+  for output in [first] + others { expect baseline.unexplained(output).is_empty() }
+}
+
+// A field of a report, with its value in two healthy runs and then in the run that's judged.
+data Field { values: [Digit; 3], ends_line: Bool }
+type Digit = Int where 0 <= it <= 2
+
+fn report_of(fields: [Field], run: Int) -> Text {
+  fields.map(field => "{field.values[run]}{if field.ends_line { "\n" } else { " " }}").join("")
+}
+
+test "a change to a steady field is seen, whatever varies around it" (fields: List<Field>) {
+  is_damaged =
+    fields.any(field => field.values[0] == field.values[1] and field.values[2] != field.values[0])
+  is_accepted = accepts([report_of(fields, 0), report_of(fields, 1)], report_of(fields, 2))
+  expect not (is_damaged and is_accepted)
+}
