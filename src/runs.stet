@@ -1,0 +1,79 @@
+// One run of the command, and which of the six outcomes it had.
+import unix { SignalKind }
+import ./outputs { Output }
+
+pub type Ending =
+  | exited(code: Int)
+  | killed(signal: Int)
+  | not_started(reason: Text)
+  | stopped(Stall)  // by the tester
+
+pub data Stall { cause: StallCause }
+pub type StallCause = timed_out(Duration) | flooded(bytes: Int)
+
+// Files are only read into `output` if the run exited with 0.
+pub data Run { ending: Ending = :exited(0), output: Output = Output {}, elapsed: Duration = 0s }
+
+pub table Outcome | title: Str                | is_flaw: Bool {
+  worked          | "Worked"                  | false
+  never_started   | "Never started"           | false
+  failed_honestly | "Failed honestly"         | false
+  crashed         | "Crashed"                 | true
+  hung            | "Hung"                    | true
+  false_success   | "Falsely claimed success" | true
+}
+
+pub fn classify(ending: Ending, is_damaged: Bool) -> Outcome {
+  claim (result == :worked) == (ending is :exited(0) and not is_damaged)
+  claim (result == :false_success) == (ending is :exited(0) and is_damaged)
+  claim (result == :hung) == (ending is :stopped(_))
+  claim if ending is :killed(_) { result == :crashed }
+
+  match ending {
+    :exited(0) => if is_damaged { :false_success } else { :worked }
+    :exited(code) => if relayed_crash(code) is none { :failed_honestly } else { :crashed }
+    :killed(_) => :crashed
+    :not_started(_) => :never_started
+    :stopped(_) => :hung
+  }
+}
+
+// A shell whose command dies of a signal exits with 128 plus the signal's number.
+pub table relayed_crash(exit_code: Int) -> SignalKind? {
+  132  => :ill
+  133  => :trap
+  134  => :abrt
+  135  => :bus
+  136  => :fpe
+  139  => :segv
+  else => none
+}
+
+// The dynamic loader needs a descriptor of its own. Without one it exits with 127, before any of
+// the program has run. These are glibc's words and musl's.
+pub fn ending_of_exit(code: Int, output: Output) -> Ending {
+  claim if code == 0 { result is :exited(0) } else { result is not :exited(0) }
+
+  (first_line, _) = output.stderr.cut('\n')
+  is_loader = first_line.contains("error while loading shared libraries")
+    or first_line.starts_with("Error loading shared library")
+  if code == 127 and is_loader and output.stdout.is_empty() {
+    return :not_started("its shared libraries couldn't be loaded")
+  }
+
+  :exited(code)
+}
+
+const max_message_bytes = 200
+
+// Returns the line of standard error that's likeliest to say what went wrong.
+pub fn Run.message(self) -> Text? {
+  var best: [u8]? = none
+  for part in @output.stderr.split('\n') {
+    line = part.trim()
+    if not line.is_empty() { best = line }
+    if line.contains("oo many open files") { break }
+  }
+
+  (try best).first_items(max_message_bytes).trim_partial_char().utf8_lossy()
+}
