@@ -1,0 +1,70 @@
+// All the runs at one limit, and what they show together.
+import ./outputs { Aspect, Difference }
+import ./runs { Ending, Outcome }
+
+pub const sightings_to_confirm = 3
+pub const max_attempts = 10
+
+// What's kept of one run. `differences` has those that no healthy run has shown so far.
+pub data Attempt { ending: Ending, message: Text? = none, differences: List<Difference> = [] }
+
+pub data Trial { limit: Int, attempts: List<Attempt> = [] }
+
+// An outcome that `times` of a limit's runs had. The differences in `example` are all damage.
+pub data Finding { limit: Int, outcome: Outcome, times: Int, out_of: Int, example: Attempt }
+
+pub fn Finding.is_unconfirmed(self) -> Bool { @outcome.is_flaw and @times < sightings_to_confirm }
+
+fn Trial.sightings(self, aspect: Aspect) -> Int {
+  @attempts.count(attempt => attempt.differences.any(one => one.aspect == aspect))
+}
+
+fn Trial.is_damage(self, aspect: Aspect) -> Bool {
+  aspect.is_conclusive() or @sightings(aspect) >= sightings_to_confirm
+}
+
+fn Trial.outcome_of(self, attempt: Attempt) -> Outcome {
+  runs.classify(attempt.ending, attempt.differences.any(one => @is_damage(one.aspect)))
+}
+
+pub fn Trial.times(self, outcome: Outcome) -> Int {
+  @attempts.count(attempt => @outcome_of(attempt) == outcome)
+}
+
+// Returns none if the limit isn't to be listed under this outcome. One flawed run is enough to keep
+// it from being listed as harmless.
+pub fn Trial.finding(self, outcome: Outcome) -> Finding? {
+  if not outcome.is_flaw and @attempts.any(attempt => @outcome_of(attempt).is_flaw) { return none }
+  first = try @attempts.first_where(attempt => @outcome_of(attempt) == outcome)
+  damage = first.differences.filter(one => @is_damage(one.aspect))
+  example = Attempt { ending: first.ending, message: first.message, differences: damage }
+  Finding { limit: @limit, outcome, times: @times(outcome), out_of: @attempts.size, example }
+}
+
+// Whether the latest run had a flaw, or a difference that may turn out to be one.
+pub fn Trial.is_suspect(self) -> Bool {
+  latest = @attempts.last() else return false
+  @outcome_of(latest).is_flaw or not latest.differences.is_empty()
+}
+
+pub fn Trial.needs_attempt(self) -> Bool {
+  claim if @attempts.is_empty() { result }
+  claim if result { @attempts.size < max_attempts }
+
+  latest = @attempts.last() else return true
+  if @attempts.size >= max_attempts { return false }
+  may_repeat = @outcome_of(latest) == :worked and not latest.differences.is_empty()
+  may_repeat
+    or Outcome.all.any(outcome => outcome.is_flaw and 0 < @times(outcome) < sightings_to_confirm)
+}
+
+// Forgets the differences that healthy runs have shown since.
+pub fn Trial.excuse(edit self, varying: Set<Aspect>) {
+  claim every attempt in @attempts {
+    every one in attempt.differences { not varying.has(one.aspect) }
+  }
+
+  for edit attempt in @attempts {
+    attempt.differences.retain(one => not varying.has(one.aspect))
+  }
+}
