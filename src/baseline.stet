@@ -27,7 +27,10 @@ pub fn Baseline.learn(edit self, healthy: Output) {
 // Returns the ways in which `output` differs from the reference and no healthy run has.
 pub fn Baseline.unexplained(self, output: Output) -> List<Difference> {
   claim every one in result { not @varying.has(one.aspect) }
-  claim every one in differences(@reference, output) { @varying.has(one.aspect) or result.has(one) }
+  claim every one in differences(@reference, output) {
+    one.is_harmless or @varying.has(one.aspect) or result.has(one)
+  }
 
-  differences(@reference, output).filter(one => not @varying.has(one.aspect))
+  differences(@reference, output)
+    .filter(one => not one.is_harmless and not @varying.has(one.aspect))
 }

@@ -13,7 +13,8 @@ pub table Check   | conclusive: Bool {
   shortfall       | false  // at least `at` shorter
   block           | true
   line_count      | true
-  lost_word       | true  // wherever in the text it was
+  word_tally      | true   // how often a word appears, wherever that is
+  lost_word       | false  // the same, if it's less often
   lost_line       | false
   word_in_place   | false
   number_in_place | false  // a word with digits has become one with none
@@ -21,7 +22,8 @@ pub table Check   | conclusive: Bool {
 
 // `at` tells apart the checks of one kind. It's a position in the expected version, so it means the
 // same in every comparison with that version. `detail` completes a sentence about the file.
-pub data Change { check: Check, at: Int = 0, detail: Text }
+// A harmless change shows that something varies, but is never damage.
+pub data Change { check: Check, at: Int = 0, detail: Text, is_harmless: Bool = false }
 
 // Returns the checks that `found` fails, with the most telling first.
 pub fn changes(expected: [u8], found: [u8]) -> List<Change> {
@@ -89,16 +91,16 @@ fn text_changes(expected: [u8], found: [u8]) -> List<Change> {
   // These still work where lines come and go, or change their order.
   expected_words = words(expected)
   found_words = words(found)
-  all.append(losses(:lost_line, expected_lines, found_lines))
-  all.append(losses(:lost_word, expected_words, found_words))
+  all.append(lost_lines(expected_lines, found_lines))
+  all.append(tally_changes(expected_words, found_words))
   all.append(length_changes(expected_words.size, found_words.size, "word"))
   all
 }
 
 // Like `changes`, for a stream that may gain text.
-pub fn lost_words(expected: [u8], found: [u8]) -> List<Change> {
+pub fn word_changes(expected: [u8], found: [u8]) -> List<Change> {
   if expected == found or expected.is_empty() { return [] }
-  losses(:lost_word, words(expected), words(found))
+  tally_changes(words(expected), words(found))
 }
 
 // Compares each word with the one at the same place in the same line.
@@ -127,18 +129,39 @@ fn changes_in_place(expected_lines: [[u8]], found_lines: [[u8]]) -> List<Change>
   all
 }
 
-// Returns a change for each distinct piece that `found` has fewer of.
-fn losses(check: Check, expected: [[u8]], found: [[u8]]) -> List<Change> {
+fn lost_lines(expected: [[u8]], found: [[u8]]) -> List<Change> {
+  miscounts(expected, found).filter(one => one.is_loss).map(one => Change {
+    check: :lost_line,
+    at: one.at,
+    detail: "lacks {quoted(expected[one.at])}",
+  })
+}
+
+fn tally_changes(expected: [[u8]], found: [[u8]]) -> List<Change> {
+  var all = List<Change>()
+  for one in miscounts(expected, found) {
+    detail = "{if one.is_loss { "lacks" } else { "has more of" }} {quoted(expected[one.at])}"
+    all.push(Change { check: :word_tally, at: one.at, detail, is_harmless: not one.is_loss })
+    if one.is_loss { all.push(Change { check: :lost_word, at: one.at, detail }) }
+  }
+
+  all
+}
+
+// A line or a word that appears a different number of times. `at` is where it was first expected.
+data Miscount { at: Size, is_loss: Bool }
+
+fn miscounts(expected: [[u8]], found: [[u8]]) -> List<Miscount> {
   var owed = Map<[u8], Int>()
   for piece in expected { owed.increment(piece) }
   for piece in found {
     if edit owed.get(piece) is some(count) { count -= 1 }
   }
 
-  var all = List<Change>()
+  var all = List<Miscount>()
   for at, piece in expected {
-    if edit owed.get(piece) is some(count) and count > 0 {
-      all.push(Change { check, at, detail: "lacks {quoted(piece)}" })
+    if edit owed.get(piece) is some(count) and count != 0 {
+      all.push(Miscount { at, is_loss: count > 0 })
       count = 0
     }
   }

@@ -30,8 +30,8 @@ test "text in Latin-1 is still text" {
 }
 
 test "words may be added or moved without being lost" {
-  expect lost_words("a b\n", "warning\nb a\n").is_empty()
-  expect lost_words("a a b\n", "a b\n").map(change => change.detail) == [`lacks "a"`]
+  expect word_changes("a b\n", "warning\nb a\n").all(change => change.is_harmless)
+  expect word_changes("a a b\n", "a b\n")[0] == Change { check: :word_tally, detail: `lacks "a"` }
 }
 
 test "no check is reported twice" (expected: List<u8>, found: List<u8>) {

@@ -22,8 +22,8 @@ pub type Property = presence | name | kind | mode | extra_entries | contents(Che
 // One thing about an output that either varies between healthy runs or doesn't.
 pub data Aspect { subject: Subject, property: Property }
 
-// `detail` completes a sentence about the subject.
-pub data Difference { aspect: Aspect, detail: Text }
+// `detail` completes a sentence about the subject. A harmless difference is never damage.
+pub data Difference { aspect: Aspect, detail: Text, is_harmless: Bool = false }
 
 // Whether one run that differs in this is enough to show damage.
 pub fn Aspect.is_conclusive(self) -> Bool {
@@ -42,7 +42,7 @@ pub fn Difference.sentence(self) -> Text {
 pub fn differences(expected: Output, found: Output) -> List<Difference> {
   var all = List<Difference>()
   add_changes(edit all, :stdout, contents.changes(expected.stdout, found.stdout))
-  add_changes(edit all, :stderr, contents.lost_words(expected.stderr, found.stderr))
+  add_changes(edit all, :stderr, contents.word_changes(expected.stderr, found.stderr))
 
   renames = match_renames(expected.entries, found.entries)
   for path, entry in expected.entries {
@@ -71,7 +71,8 @@ fn difference(subject: Subject, property: Property, detail: Str) -> Difference {
 
 fn add_changes(edit all: List<Difference>, subject: Subject, changes: [Change]) {
   for change in changes {
-    all.push(difference(subject, :contents(change.check, change.at), change.detail))
+    aspect = Aspect { subject, property: :contents(change.check, change.at) }
+    all.push(Difference { aspect, detail: change.detail, is_harmless: change.is_harmless })
   }
 }
 

@@ -1,0 +1,144 @@
+// Decides which runs to make, and in what order. The caller supplies the function that makes one.
+import ./baseline { Baseline }
+import ./runs { Run }
+import ./trials { Attempt, Trial }
+
+const first_probe = 64
+const healthy_timeout = 5m
+const min_timeout = 5s
+const timeout_factor = 10
+
+// How many healthy runs have to agree before a false success is reported. It takes more if chance
+// is at work, because healthy output varies or only some of the limit's runs were damaged.
+const witnesses = 20
+const witnesses_against_chance = 100
+
+// The highest limit to try is either given, or found by doubling until the command works.
+pub type Top = given(Int) | searched(ceiling: Int)
+
+pub data Plan { top: Top, bottom: Int, healthy_runs: Int, timeout: Duration? = none }
+
+// A healthy run has no `limit`.
+pub data Request { limit: Int?, timeout: Duration }
+
+// A run failed with its limit left alone, so nothing can be blamed on the limit.
+pub data Unhealthy { number: Int, after_limit: Int?, attempt: Attempt }
+
+pub data Sweep {
+  plan: Plan,
+  baseline: Baseline,
+  healthy_runs: Int = 1,
+  slowest: Duration = 0s,
+  latest_limit: Int? = none,
+  trials: List<Trial> = [],
+}
+
+// Returns the finished sweep, whose trials go from the highest limit to the lowest.
+pub fn perform<E>(plan: Plan, run: fn(Request) -> Run fails E) -> Sweep {
+  first = healthy_run(plan, 1, none, run)
+  var sweep = Sweep { plan, slowest: first.elapsed, baseline: Baseline.new(first.output) }
+  while sweep.healthy_runs < plan.healthy_runs { sweep.learn(run) }
+
+  top = match plan.top {
+    :given(limit) => limit
+    :searched(ceiling) => sweep.find_top(ceiling, run)
+  }
+
+  probed = sweep.trials.map(trial => trial.limit)
+  for limit in reverse plan.bottom..=top {
+    if not probed.has(limit) { _ = sweep.try_limit(limit, run) }
+  }
+
+  sweep.settle(run)
+  sweep.trials.sort_by(trial => -trial.limit)
+  sweep
+}
+
+pub fn Sweep.timeout(self) -> Duration {
+  @plan.timeout else max(min_timeout, @slowest * timeout_factor)
+}
+
+fn healthy_run<E>(
+  plan: Plan,
+  number: Int,
+  after_limit: Int?,
+  run: fn(Request) -> Run fails E,
+) -> Run {
+  claim if succeeds { result.ending is :exited(0) }
+
+  made = run(Request { limit: none, timeout: plan.timeout else healthy_timeout })
+  if made.ending is not :exited(0) {
+    fail Unhealthy {
+      number,
+      after_limit,
+      attempt: Attempt { ending: made.ending, message: made.message() },
+    }
+  }
+
+  made
+}
+
+// Makes one more healthy run. What it shows to vary is excused in earlier trials too.
+fn Sweep.learn<E>(edit self, run: fn(Request) -> Run fails E) {
+  @healthy_runs += 1
+  made = healthy_run(@plan, @healthy_runs, @latest_limit, run)
+  @slowest = max(@slowest, made.elapsed)
+  known = @baseline.varying.size
+  @baseline.learn(made.output)
+  if @baseline.varying.size == known { return }
+  for edit trial in @trials { trial.excuse(@baseline.varying) }
+}
+
+fn Sweep.find_top<E>(edit self, ceiling: Int, run: fn(Request) -> Run fails E) -> Int {
+  var limit = min(max(first_probe, @plan.bottom), ceiling)
+  while not @try_limit(limit, run) and limit < ceiling { limit = min(limit * 2, ceiling) }
+  limit
+}
+
+// Returns whether the command worked every time.
+fn Sweep.try_limit<E>(edit self, limit: Int, run: fn(Request) -> Run fails E) -> Bool {
+  at = @trials.size
+  @trials.push(Trial { limit })
+  while @is_open(at) { @advance(at, run) }
+  @trials[at].times(:worked) == @trials[at].attempts.size
+}
+
+// A later healthy run can explain some of a trial's flaws, and leave the others unconfirmed again.
+fn Sweep.settle<E>(edit self, run: fn(Request) -> Run fails E) {
+  var at = 0
+  while at < @trials.size {
+    if @is_open(at) {
+      @advance(at, run)
+      at = 0
+    } else {
+      at += 1
+    }
+  }
+}
+
+fn Sweep.is_open(self, at: Int) -> Bool {
+  @trials[at].needs_attempt() or @healthy_runs < @witnesses_needed(@trials[at])
+}
+
+fn Sweep.witnesses_needed(self, trial: Trial) -> Int {
+  times = trial.times(:false_success)
+  if times == 0 { return 0 }
+  is_steady = times == trial.attempts.size and @baseline.varying.is_empty()
+  if is_steady { witnesses } else { witnesses_against_chance }
+}
+
+fn Sweep.advance<E>(edit self, at: Int, run: fn(Request) -> Run fails E) {
+  if @trials[at].needs_attempt() { @attempt(at, run) } else { @learn(run) }
+}
+
+fn Sweep.attempt<E>(edit self, at: Int, run: fn(Request) -> Run fails E) {
+  limit = @trials[at].limit
+  made = run(Request { limit, timeout: @timeout() })
+  @latest_limit = limit
+  differences = if made.ending is :exited(0) { @baseline.unexplained(made.output) } else { [] }
+  @trials[at].attempts.push(Attempt { ending: made.ending, message: made.message(), differences })
+
+  // If the cause is the date or a slow machine and not the limit, a healthy run now will show it
+  // too.
+  if @trials[at].is_suspect() { @learn(run) }
+}

@@ -1,0 +1,130 @@
+import random
+import ./helpers { printing }
+import ./runs { Outcome }
+
+const plan = Plan { top: :given(6), bottom: 3, healthy_runs: 3 }
+
+fn prints(text: Str) -> Run { Run { output: printing(text) } }
+
+fn Request.is_below(self, needed: Int) -> Bool { @limit is some(limit) and limit < needed }
+
+fn Sweep.limits(self, outcome: Outcome) -> List<Int> {
+  @trials.filter_map(trial => trial.finding(outcome)?.limit)
+}
+
+test "healthy runs come first, then each limit, with a healthy run after each flaw" {
+  var asked = List<Int?>()
+  sweep = perform(plan, request => {
+    asked.push(request.limit)
+    Run { ending: if request.limit == 4 { :killed(11) } else { :exited(0) } }
+  })
+
+  expect asked == [none, none, none, 6, 5, 4, none, 4, none, 4, none, 3]
+  expect sweep.limits(:worked) == [6, 5, 3]
+  expect sweep.limits(:crashed) == [4]
+}
+
+test "the top doubles until the command works, and no limit is tried twice" {
+  sweep = perform(Plan { ..plan, top: :searched(1024) }, request => {
+    Run { ending: :exited(if request.is_below(130) { 1 } else { 0 }) }
+  })
+
+  expect sweep.trials.map(trial => trial.limit) == List.filled_by(254, step => 256 - step)
+  expect sweep.limits(:worked).last() == 130
+}
+
+test "the search stops at its ceiling" {
+  ceiling = each(10, 100)
+  sweep = perform(Plan { ..plan, top: :searched(ceiling) }, request => {
+    Run { ending: :exited(if request.limit is none { 0 } else { 1 }) }
+  })
+
+  expect sweep.trials[0].limit == ceiling
+}
+
+test "a date that changes at any point isn't blamed" {
+  midnight = each(1..10)
+  var count = 0
+  sweep = perform(plan, _ => {
+    count += 1
+    prints(if count <= midnight { "Monday\n" } else { "Tuesday\n" })
+  })
+
+  expect sweep.limits(:worked) == [6, 5, 4, 3]
+}
+
+test "nor is something that happens in one run of many" {
+  period = each(2..60)
+  var count = 0
+  sweep = perform(Plan { ..plan, top: :given(64) }, _ => {
+    count += 1
+    prints(if count % period == 0 { "b\na\n" } else { "a\nb\n" })
+  })
+
+  expect sweep.limits(:worked).size == 62
+}
+
+test "damage beside a counter is caught" {
+  var count = 0
+  sweep = perform(plan, request => {
+    count += 1
+    prints("run {count} found {if request.is_below(5) { 2 } else { 3 }} files\n")
+  })
+
+  expect sweep.limits(:false_success) == [4, 3]
+  expect sweep.healthy_runs == 100 + 3  // Each run at the second limit is followed by one more.
+}
+
+test "damage in a single run is reported, as unconfirmed" {
+  var has_struck = false
+  sweep = perform(plan, request => {
+    if request.limit != 5 or has_struck { return prints("all\n") }
+    has_struck = true
+    prints("")
+  })
+
+  expect sweep.limits(:worked) == [6, 4, 3]
+  expect sweep.trials[1].finding(:false_success)?.is_unconfirmed() == true
+  expect sweep.healthy_runs == 100
+}
+
+type Noise = shuffled | dice | timings | progress | token
+
+fn Noise.text(self, edit rng: random.Rng) -> Text {
+  var lines = List.filled_by(20, job => "job {job} done")
+  match self {
+    :shuffled => rng.shuffle(edit lines)
+    :dice => for edit line in lines { line.add(" {rng.below(10)} {rng.below(10)} {rng.below(10)}") }
+    :timings => for edit line in lines {
+      line.add(if rng.below(50) == 0 { " 1ms" } else { " 0ms" })
+    }
+    :progress => lines.grow_by(rng.below(30), "waiting")
+    :token => lines.push(rng.below(1 << 24).hex(6))
+  }
+
+  lines.join("\n")
+}
+
+test "random output hides no missing line, and isn't blamed" {
+  noise = each(Noise.all)
+  var rng = random.new(each(1, 2, 3, 4, 5, 6, 7, 8))
+  sweep = perform(Plan { top: :given(40), bottom: 3, healthy_runs: 5 }, request => {
+    prints("{if request.is_below(4) { "" } else { "summary\n" }}{noise.text(edit rng)}")
+  })
+
+  expect sweep.limits(:false_success) == [3]
+}
+
+test "a healthy run that fails ends the sweep" {
+  var is_broken = false
+  expect perform(plan, request => {
+    is_broken = is_broken or request.limit == 5
+    Run { ending: if is_broken { :killed(6) } else { :exited(0) } }
+  }) fails Unhealthy { number: 4, after_limit: some(5), .. }
+}
+
+test "the timeout follows the slowest healthy run, unless it's given" {
+  expect perform(plan, _ => Run { elapsed: 1ms }).timeout() == 5s
+  expect perform(plan, _ => Run { elapsed: 2s }).timeout() == 20s
+  expect perform(Plan { ..plan, timeout: 3s }, _ => Run { elapsed: 2s }).timeout() == 3s
+}

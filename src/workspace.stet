@@ -1,0 +1,114 @@
+// The folders that a run works in. They have the same paths in every run, since output may name
+// them.
+import file_details
+import io
+import system
+import unix
+import ./outputs { Entry }
+
+// `scratch` is a private folder, and the only one that's ever changed.
+pub data Workspace { samples: Path, scratch: Path }
+
+// A sample that can't be copied. `reason` completes a sentence about it.
+pub data Uncopyable { path: Text, reason: Text }
+
+pub fn Workspace.work_folder(self) -> Path { "{@scratch}/work" }
+pub fn Workspace.temp_folder(self) -> Path { "{@scratch}/tmp" }
+
+// Replaces whatever the last run left with a copy of the samples and an empty temporary folder.
+pub fn Workspace.refresh(self) {
+  @clear()
+  io.make_folders(@temp_folder(), durable: false)
+  io.make_folders(@work_folder(), durable: false)
+  copy_tree(io.Folder.open_to_read(@samples), io.Folder.open_to_edit(@work_folder()))
+}
+
+pub fn Workspace.clear(self) {
+  scratch = io.Folder.open_to_edit(@scratch)
+  _ = unlock_all(scratch)
+  for name in scratch.list_names() { scratch.remove_tree(name, durable: false) }
+}
+
+// Reads all that's in the work folder. That's nothing if the run has removed or replaced it.
+pub fn Workspace.entries(self) -> Map<Text, Entry> {
+  scratch = io.Folder.open_to_edit(@scratch)
+  var entries = Map<Text, Entry>()
+  for (path, details) in unlock_all(scratch) {
+    name = path.strip_prefix("work/") else continue
+    mode = details.mode
+    entries[name] = match details.kind {
+      :file => Entry { kind: :file, mode, bytes: scratch.read(path) }
+      :folder => Entry { kind: :folder, mode }
+      :link => Entry { kind: :link, mode, bytes: file_details.link_target_in(scratch, path) }
+      :pipe | :socket | :char_device | :block_device | :unknown => Entry { kind: :special, mode }
+    }
+  }
+
+  entries
+}
+
+// Makes all that's below `top` readable and removable, whatever modes a run has left. Returns each
+// path with the details that it had before.
+fn unlock_all(top: io.Folder) -> List<(Text, unix.Metadata)> {
+  var found = List<(Text, unix.Metadata)>(), pending = top.list_names().reversed()
+  while pending.pop() is some(path) {
+    details = details_of(top, path)
+    needed = match details.kind {
+      :folder => 0o700
+      :file => 0o400
+      else => 0
+    }
+
+    if (details.mode & needed) != needed {
+      file_details.set_metadata(top, path, mode: details.mode | needed)
+    }
+
+    if details.kind is :folder {
+      for name in reverse top.list_names(path) { pending.push("{path}/{name}") }
+    }
+
+    found.push((path, details))
+  }
+
+  found
+}
+
+fn details_of(top: io.Folder, path: Str) -> unix.Metadata {
+  file_details.metadata_in(top, path) else fail top.error(path, :missing)
+}
+
+// Keeps modes and times, which programs such as make and tar depend on.
+fn copy_tree(source: io.Folder, target: io.Folder) {
+  entries = source.walk(enter: _ => true)
+  for entry in entries {
+    path = entry.name
+    match entry.stat.kind {
+      :folder => target.make_folders(path, durable: false)
+      :file => {
+        file = target.create_new(path, replacing: none)
+        source.open(path).read_with(chunk => file.add(chunk))
+      }
+      :link => copy_link(source, target, path)
+      :pipe | :socket | :char_device | :block_device | :unknown => {
+        fail Uncopyable { path, reason: "isn't a file, a folder or a link" }
+      }
+    }
+  }
+
+  // A folder comes after its contents, since its mode may shut them away.
+  for entry in reverse entries {
+    details = details_of(source, entry.name)
+    mode: Int? = if details.kind is :link { none } else { details.mode }
+    file_details.set_metadata(target, entry.name, mode, modified: details.modified)
+  }
+
+  file_details.set_metadata(target, modified: file_details.metadata_of(source).modified)
+}
+
+// Through a link that leads out, one run could change what the next reads, or change the original.
+fn copy_link(source: io.Folder, target: io.Folder, path: Str) {
+  leads_to = system.decode_file_name(file_details.link_target_in(source, path))
+  file_details.make_symlink_below(target, path, leads_to) catch io.Error { reason: :invalid, .. } {
+    fail Uncopyable { path, reason: "is a link that may lead out of the copy" }
+  }
+}

@@ -1,0 +1,59 @@
+import system { FakeDisk }
+
+with Fs, Disk, FileInfo, FileControl = FakeDisk.new()
+
+fn sample_workspace() -> Workspace {
+  io.make_folders("samples/sub")
+  io.make_folders("scratch")
+  io.save("samples/sub/a", "one")
+  Workspace { samples: "samples", scratch: "scratch" }
+}
+
+test "nothing that a run did is there for the next, or in the original" {
+  space = sample_workspace()
+  space.refresh()
+  fresh = space.entries()
+  expect fresh.keys() == ["sub", "sub/a"]
+
+  io.save("scratch/work/sub/a", "changed")
+  io.save("scratch/work/new", "")
+  io.save("scratch/tmp/lock", "")
+  io.save("scratch/beside", "")
+  expect space.entries().keys() == ["new", "sub", "sub/a"]
+
+  space.refresh()
+  expect space.entries() == fresh
+  expect io.list_names("scratch") == ["tmp", "work"]
+  expect io.list_names("scratch/tmp").is_empty()
+  expect io.read_text("samples/sub/a") == "one"
+}
+
+test "a copy keeps modes, times and links" {
+  space = sample_workspace()
+  long_ago = system.FileTime.from_seconds(1000)
+  file_details.chmod("samples/sub/a", 0o751)
+  file_details.set_times("samples/sub/a", long_ago, long_ago)
+  file_details.make_symlink("./sub/a", "samples/link")
+  space.refresh()
+  expect space.entries().get("sub/a")?.mode == 0o751
+  expect io.stat("scratch/work/sub/a")?.modified == long_ago
+  expect io.read_text("scratch/work/link") == "one"
+}
+
+test "a link that leads out is refused" {
+  space = sample_workspace()
+  file_details.make_symlink("../samples/sub/a", "samples/link")
+  expect space.refresh() fails Uncopyable { path: "link", .. }
+}
+
+test "a run may lock its files away, or remove its whole folder" {
+  space = sample_workspace()
+  space.refresh()
+  file_details.chmod("scratch/work/sub/a", 0)
+  file_details.chmod("scratch/work/sub", 0)
+  expect space.entries().get("sub/a") == Entry { mode: 0, bytes: "one".bytes }
+  expect file_details.metadata("scratch/work/sub", false)?.mode == 0o700
+
+  io.remove_tree("scratch/work")
+  expect space.entries().is_empty()
+}
