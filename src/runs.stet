@@ -9,7 +9,7 @@ pub type Ending =
   | stopped(Stall)  // by the tester
 
 pub data Stall { cause: StallCause }
-pub type StallCause = timed_out(Duration) | flooded(bytes: Int)
+pub type StallCause = timed_out(Duration) | flooded(bytes: Int) | awaited_terminal
 
 // Files are only read into `output` if the run exited with 0.
 pub data Run { ending: Ending = :exited(0), output: Output = Output {}, elapsed: Duration = 0s }

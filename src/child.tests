@@ -1,0 +1,57 @@
+import exec { FakeExec, FakeStreams, Script, Scripts }
+import unix { FakeProcess }
+
+with Exec, Scripts = FakeExec.new(), Net = FakeStreams.new(), Process = FakeProcess.new()
+
+fn run_script(script: Script, limit: Int? = 7) -> Run {
+  Exec.register("job", script)
+  command = exec.any_program("job")
+  run(Launch {
+    command,
+    folder: "/work",
+    temp_folder: "/tmp",
+    limit,
+    timeout: 2s,
+    max_output_bytes: 10,
+  })
+}
+
+test "both streams and the exit code are captured" {
+  made =
+    run_script(Script { code: 3, steps: [:stdout("a"), :stderr("b"), :sleep(1s), :stdout("c")] })
+  expect made.ending == :exited(3)
+  expect made.output == Output { stdout: "ac".bytes, stderr: "b".bytes }
+}
+
+test "only a limited run has its limit set" {
+  _ = run_script(Script {})
+  _ = run_script(Script {}, limit: none)
+  expect Exec.start_settings[0].limits.has(exec.ResourceLimit {
+    resource: :files,
+    soft: 7,
+    hard: 7,
+  })
+
+  expect not Exec.start_settings[1].limits.any(limit => limit.resource == :files)
+}
+
+test "a run that hangs is killed at its timeout" {
+  made = run_script(Script { steps: [:sleep(1h)], ignores_signals: true })
+  expect made.ending is :stopped(stall) and stall.cause == :timed_out(2s)
+  expect 2s <= made.elapsed < 3s
+  expect Exec.signals.has(:kill)
+}
+
+test "a run that prints too much is killed at once" {
+  made = run_script(Script { steps: [:stdout("123456"), :stderr("123456"), :sleep(1h)] })
+  expect made.ending is :stopped(stall) and stall.cause == :flooded(10)
+  expect made.elapsed < 1s
+}
+
+test "an interruption isn't taken for a hang" {
+  expect tasks.cancel_when(
+    () => run_script(Script { steps: [:sleep(1h)] }),
+    () => { _ = tasks.sleep(1s) },
+  ) fails Aborted.interrupted
+  expect Exec.signals.has(:kill)
+}
