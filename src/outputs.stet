@@ -30,14 +30,16 @@ pub fn Aspect.is_conclusive(self) -> Bool {
   if @property is :contents(check, _) { check.conclusive } else { true }
 }
 
-pub fn Difference.sentence(self) -> Text {
-  match @aspect.subject {
-    :stdout => "standard output {@detail}"
-    :stderr => "standard error {@detail}"
-    :entry(path) => "{path} {@detail}"
-    :folder => "the folder {@detail}"
+pub fn Subject.label(self) -> Text {
+  match self {
+    :stdout => "standard output"
+    :stderr => "standard error"
+    :entry(path) => path
+    :folder => "the folder"
   }
 }
+
+pub fn Difference.sentence(self) -> Text { "{@aspect.subject.label()} {@detail}" }
 
 pub fn differences(expected: Output, found: Output) -> List<Difference> {
   var all = List<Difference>()

@@ -1,7 +1,7 @@
 // Decides which runs to make, and in what order. The caller supplies the function that makes one.
 import ./baseline { Baseline }
-import ./runs { Run }
-import ./trials { Attempt, Trial }
+import ./runs { Outcome, Run }
+import ./trials { Attempt, Finding, Trial }
 
 const first_probe = 64
 const healthy_timeout = 5m
@@ -54,8 +54,12 @@ pub fn perform<E>(plan: Plan, run: fn(Request) -> Run fails E) -> Sweep {
   sweep
 }
 
+pub fn Sweep.findings(self) -> List<Finding> {
+  @trials.flat_map(trial => Outcome.all.filter_map(outcome => trial.finding(outcome)))
+}
+
 pub fn Sweep.timeout(self) -> Duration {
-  @plan.timeout else max(min_timeout, @slowest * timeout_factor)
+  @plan.timeout else max(min_timeout, (@slowest * timeout_factor).round_up(1s))
 }
 
 fn healthy_run<E>(
