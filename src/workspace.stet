@@ -23,7 +23,18 @@ pub fn Workspace.refresh(self) {
   copy_tree(io.Folder.open_to_read(@samples), io.Folder.open_to_edit(@work_folder()))
 }
 
-pub fn Workspace.clear(self) {
+// Does the work, and empties the scratch folder however that ends.
+pub fn Workspace.clearing_after<T, E>(self, work: fn() -> T fails E) -> T {
+  outcome = work() catch e {
+    as_cleanup(() => @clear())
+    fail e
+  }
+
+  as_cleanup(() => @clear())
+  outcome
+}
+
+fn Workspace.clear(self) {
   scratch = io.Folder.open_to_edit(@scratch)
   _ = unlock_all(scratch)
   for name in scratch.list_names() { scratch.remove_tree(name, durable: false) }
