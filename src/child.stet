@@ -4,6 +4,7 @@ import exec
 import system
 import tasks
 import ./outputs { Output }
+import ./procfs
 import ./runs { Ending, Run, Stall, StallCause }
 
 // How long the processes that a command leaves behind get to finish before they're killed.
@@ -90,13 +91,18 @@ fn Running.listen(edit self, patience: Duration) -> exec.RunResult? {
   none
 }
 
-// Kills the child and all its descendants, and waits until they're gone.
+// Notes what the child and its descendants have open, kills them, and waits until they're gone.
 fn Running.stop(edit self, cause: StallCause) -> Ending {
+  processes: List<procfs.Snapshot> = match @set.child(key).map(id => Exec.pid(id)) {
+    none | some(0) => []  // It has just ended.
+    some(pid) => procfs.snapshot_run(pid)
+  }
+
   @set.stop(key)
   loop {
     ended = @listen(forever) else continue
     if ended.stop_result is some(:timed_out) { fail Aborted.unkillable }
-    return :stopped(Stall { cause })
+    return :stopped(Stall { cause, processes })
   }
 }
 

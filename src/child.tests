@@ -1,7 +1,9 @@
 import exec { FakeExec, FakeStreams, Script, Scripts }
+import system { FakeDisk }
 import unix { FakeProcess }
 
 with Exec, Scripts = FakeExec.new(), Net = FakeStreams.new(), Process = FakeProcess.new()
+with Fs, Disk, FileInfo, FileControl = FakeDisk.new()
 
 fn run_script(script: Script, limit: Int? = 7) -> Run {
   Exec.register("job", script)

@@ -2,6 +2,7 @@
 import printf
 import unix { SignalKind }
 import ./outputs { Difference, Subject }
+import ./procfs { Snapshot }
 import ./runs { Ending, Outcome }
 import ./sweep { Sweep, Unhealthy }
 import ./trials { Attempt, Finding }
@@ -113,6 +114,36 @@ fn evidence(attempt: Attempt) -> List<Text> {
     lines.push("it said: {message}")
   } else if runs.classify(attempt.ending, is_damaged: false) is :failed_honestly {
     lines.push("it said nothing on standard error")
+  }
+
+  if attempt.ending is :stopped(stall) {
+    if stall.processes.is_empty() { lines.push("nothing was read from /proc") }
+    for process in stall.processes { lines.append(process_lines(process)) }
+  }
+
+  lines
+}
+
+table state_name(letter: Str) -> Str {
+  "R"        => "running"
+  "S"        => "sleeping"
+  "D"        => "blocked"
+  "T" or "t" => "stopped"
+  "Z" or "X" => "dead"
+  else       => "idle"
+}
+
+fn process_lines(process: Snapshot) -> List<Text> {
+  status = process.status
+  var heading = "{status.name} (process {status.pid}) was {state_name(status.state)}"
+  if process.wait_channel is some(function) { heading.add(" in {function}") }
+  descriptors =
+    process.descriptors else return ["{heading}, and its descriptors couldn't be listed"]
+  var lines: List<Text> = ["{heading}, with {descriptors.size} open"]
+  for alike in descriptors.chunks_by(one => one.target) {
+    lines.push(
+      "  {ranges(alike.map(one => one.number))} -> {alike[0].target else "(couldn't be read)"}"
+    )
   }
 
   lines

@@ -1,5 +1,6 @@
 import ./helpers { printing, with_files }
 import ./outputs { Output }
+import ./procfs { Descriptor, Status }
 import ./runs { Run, Stall }
 import ./sweep { Plan }
 
@@ -44,6 +45,7 @@ test "limits are grouped by outcome" {
 
     Hung: 7
       at 7: still running after 5s (3 of 3 runs)
+        nothing was read from /proc
 
     Falsely claimed success: 8
       at 8: exited with 0 (3 of 3 runs)
@@ -79,4 +81,16 @@ test "harmless failures are cut short, and never working is pointed out" {
   text = of_sweep(sweep.perform(plan, request => Run { ending: :exited(request.limit else 0) }))
   expect text.contains("at 6: exited with 6\n    it said nothing on standard error\n  and 3 more\n")
   expect text.contains("It never worked")
+}
+
+test "a stalled process is shown with its descriptors" {
+  status = Status { pid: 9, name: "job", state: "S", parent: 1, group: 9 }
+  targets: List<Text?> = ["/dev/null", "/a", "/a", none]
+  descriptors = List.filled_by(4, number => Descriptor { number, target: targets[number] })
+  expect process_lines(Snapshot { status, wait_channel: "do_wait", descriptors }) == [
+    "job (process 9) was sleeping in do_wait, with 4 open",
+    "  0 -> /dev/null",
+    "  1-2 -> /a",
+    "  3 -> (couldn't be read)",
+  ]
 }

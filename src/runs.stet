@@ -1,6 +1,7 @@
 // One run of the command, and which of the six outcomes it had.
 import unix { SignalKind }
 import ./outputs { Output }
+import ./procfs { Snapshot }
 
 pub type Ending =
   | exited(code: Int)
@@ -8,7 +9,8 @@ pub type Ending =
   | not_started(reason: Text)
   | stopped(Stall)  // by the tester
 
-pub data Stall { cause: StallCause }
+// `processes` is what /proc showed just before the run was stopped.
+pub data Stall { cause: StallCause, processes: List<Snapshot> = [] }
 pub type StallCause = timed_out(Duration) | flooded(bytes: Int) | awaited_terminal
 
 // Files are only read into `output` if the run exited with 0.

@@ -1,0 +1,63 @@
+#!/bin/sh
+# Tests that a run which doesn't end is described, and is gone before the next one begins.
+set -eu
+. "$(dirname "$0")/helpers.sh"
+
+# Each run first notes any process that has survived from an earlier one. Under a low limit it then
+# starts some that are hard to kill, and runs its argument.
+cat > job <<'END'
+#!/bin/sh
+for pid in $(cat "$HERE/pids"); do
+  if [ -e "/proc/$pid" ]; then echo "$pid" >> "$HERE/survivors"; fi
+done
+[ "$(ulimit -n)" -le 20 ] || exit 0
+trap '' TERM INT HUP
+sleep 100 &
+echo $$ $! >> "$HERE/pids"
+(setsid sleep 100 5< held & echo $! >> "$HERE/pids")
+eval "$1"
+END
+chmod +x job
+touch pids in/held
+
+expect_no_survivors() {
+  ./job
+  [ ! -e survivors ] || fail "these outlived their run: $(cat survivors)"
+  : > pids
+}
+
+for stall in wait 'kill -STOP $$'; do
+  expect_exit 1 -s in --from 21 --to 20 --timeout 2s ./job "$stall"
+  expect_line 'Worked: 21'
+  expect_line 'Hung: 20'
+  expect_line '  at 20: still running after 2s (3 of 3 runs)'
+  grep -q ' 5 -> .*/work/held$' out || fail "the orphan's open file isn't shown"
+  expect_no_survivors
+done
+
+for flood in yes 'yes >&2'; do
+  expect_exit 1 -s in --from 20 --to 20 --timeout 60s ./job "$flood"
+  expect_line '  at 20: still printing after 67,108,864 bytes (3 of 3 runs)'
+  expect_text out 'yes (process '
+  expect_no_survivors
+done
+
+# What a run leaves behind is stopped too.
+expect_exit 0 -s in --from 20 --to 19 ./job 'exit 1'
+expect_line 'Failed honestly: 20-19'
+expect_no_survivors
+
+expect_exit 2 -s in --timeout 1s sleep 100
+expect_text err 'healthy run 1 failed'
+expect_text err '0 -> /dev/null'
+
+# A signal to the tool ends the run, and leaves no report and no files.
+"$PROGRAM" -s in --from 20 --timeout 60s ./job 'touch "$HERE/ready"; wait' > out 2> err &
+tool=$!
+while [ ! -e ready ] && kill -0 $tool; do sleep 0.1; done
+kill $tool
+code=0
+wait $tool || code=$?
+[ "$code" = 143 ] && [ ! -s out ] || fail "expected a quiet end by SIGTERM, but got $code"
+expect_tidy
+expect_no_survivors
