@@ -1,0 +1,2 @@
+apple
+apricot

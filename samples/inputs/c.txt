@@ -1,0 +1,2 @@
+cherry
+cranberry
