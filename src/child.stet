@@ -13,7 +13,7 @@ const straggler_time = 500ms
 pub data Launch {
   command: exec.Command,
   folder: Path,
-  temp_folder: Path,
+  temp_folder: Text,  // an absolute path
   limit: Int?,
   timeout: Duration,
   max_output_bytes: Int,
@@ -38,7 +38,7 @@ fn Launch.start_options(self) -> exec.Start {
     output: :pipe,
     error: :pipe,
     folder: @folder,
-    env: [exec.Variable { name: "TMPDIR", value: exec.path_argument(@temp_folder) }],
+    env: [exec.Variable { name: "TMPDIR", value: @temp_folder }],
     group: :tree(straggler_time),
     limits,
   }

@@ -82,7 +82,7 @@ fn run_afresh(options: Options, command: exec.Command, space: Workspace, request
   var made = child.run(Launch {
     command,
     folder: space.work_folder(),
-    temp_folder: space.temp_folder(),
+    temp_folder: io.real_path(space.temp_folder()),
     limit: request.limit,
     timeout: request.timeout,
     max_output_bytes: Int(options.max_output) << 20,

@@ -24,6 +24,8 @@ expect_line 'Worked: 21-20'
 expect_line 'Healthy output never varied.'
 [ "$(cat in/a)" = one ] && [ ! -e in/new ] || fail "the samples were changed"
 
+(TMPDIR=scratch; expect_exit 0 -s in --from 20 --to 20 mktemp)
+
 # A relative program is looked for here, and then among the samples.
 printf '#!/bin/sh\n' | tee outer > in/inner
 chmod +x outer in/inner
