@@ -88,7 +88,7 @@ fn run_afresh(options: Options, command: exec.Command, space: Workspace, request
     max_output_bytes: Int(options.max_output) << 20,
   })
 
-  if made.ending is :exited(0) { made.output.entries = space.entries() }
+  if made.ending is :exited(0) { made.output.entries = space.entries(request.max_file_bytes) }
   made
 }
 

@@ -14,6 +14,10 @@ pub data Entry { kind: Kind = :file, mode: Int = 0o644, bytes: List<u8> = [] }
 // `entries` has all that the run's folder held at the end, by path, including the inputs.
 pub data Output { stdout: List<u8> = [], stderr: List<u8> = [], entries: Map<Text, Entry> = Map() }
 
+pub fn Output.largest_file(self) -> Size {
+  @entries.map((_, entry) => entry.bytes.size).max() else 0
+}
+
 // An entry goes by its path in the expected output, whatever another run named it.
 pub type Subject = stdout | stderr | entry(Text) | folder
 

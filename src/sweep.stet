@@ -1,4 +1,5 @@
 // Decides which runs to make, and in what order. The caller supplies the function that makes one.
+import system
 import ./baseline { Baseline }
 import ./runs { Outcome, Run }
 import ./trials { Attempt, Finding, Trial }
@@ -7,6 +8,10 @@ const first_probe = 64
 const healthy_timeout = 5m
 const min_timeout = 5s
 const timeout_factor = 10
+
+// A file that outgrows every healthy one by this much is plainly different, and may not fit in
+// memory.
+const spare_file_bytes = 16 << 20
 
 // How many healthy runs have to agree before a false success is reported. It takes more if chance
 // is at work, because healthy output varies or only some of the limit's runs were damaged.
@@ -18,8 +23,8 @@ pub type Top = given(Int) | searched(ceiling: Int)
 
 pub data Plan { top: Top, bottom: Int, healthy_runs: Int, timeout: Duration? = none }
 
-// A healthy run has no `limit`.
-pub data Request { limit: Int?, timeout: Duration }
+// A healthy run has no `limit`. Only the first `max_file_bytes` of each file need to be read.
+pub data Request { limit: Int?, timeout: Duration, max_file_bytes: Size = system.no_limit }
 
 // A run failed with its limit left alone, so nothing can be blamed on the limit.
 pub data Unhealthy { number: Int, after_limit: Int?, attempt: Attempt }
@@ -28,7 +33,8 @@ pub data Sweep {
   plan: Plan,
   baseline: Baseline,
   healthy_runs: Int = 1,
-  slowest: Duration = 0s,
+  slowest: Duration,
+  largest_file: Size,
   latest_limit: Int? = none,
   trials: List<Trial> = [],
 }
@@ -36,7 +42,13 @@ pub data Sweep {
 // Returns the finished sweep, whose trials go from the highest limit to the lowest.
 pub fn perform<E>(plan: Plan, run: fn(Request) -> Run fails E) -> Sweep {
   first = healthy_run(plan, 1, none, run)
-  var sweep = Sweep { plan, slowest: first.elapsed, baseline: Baseline.new(first.output) }
+  var sweep = Sweep {
+    plan,
+    slowest: first.elapsed,
+    largest_file: first.output.largest_file(),
+    baseline: Baseline.new(first.output),
+  }
+
   while sweep.healthy_runs < plan.healthy_runs { sweep.learn(run) }
 
   top = match plan.top {
@@ -87,6 +99,7 @@ fn Sweep.learn<E>(edit self, run: fn(Request) -> Run fails E) {
   @healthy_runs += 1
   made = healthy_run(@plan, @healthy_runs, @latest_limit, run)
   @slowest = max(@slowest, made.elapsed)
+  @largest_file = max(@largest_file, made.output.largest_file())
   known = @baseline.varying.size
   @baseline.learn(made.output)
   if @baseline.varying.size == known { return }
@@ -137,7 +150,8 @@ fn Sweep.advance<E>(edit self, at: Int, run: fn(Request) -> Run fails E) {
 
 fn Sweep.attempt<E>(edit self, at: Int, run: fn(Request) -> Run fails E) {
   limit = @trials[at].limit
-  made = run(Request { limit, timeout: @timeout() })
+  made =
+    run(Request { limit, timeout: @timeout(), max_file_bytes: @largest_file + spare_file_bytes })
   @latest_limit = limit
   differences = if made.ending is :exited(0) { @baseline.unexplained(made.output) } else { [] }
   @trials[at].attempts.push(Attempt { ending: made.ending, message: made.message(), differences })

@@ -41,14 +41,14 @@ fn Workspace.clear(self) {
 }
 
 // Reads all that's in the work folder. That's nothing if the run has removed or replaced it.
-pub fn Workspace.entries(self) -> Map<Text, Entry> {
+pub fn Workspace.entries(self, max_file_bytes: Size = system.no_limit) -> Map<Text, Entry> {
   scratch = io.Folder.open_to_edit(@scratch)
   var entries = Map<Text, Entry>()
   for (path, details) in unlock_all(scratch) {
     name = path.strip_prefix("work/") else continue
     mode = details.mode
     entries[name] = match details.kind {
-      :file => Entry { kind: :file, mode, bytes: scratch.read(path) }
+      :file => Entry { kind: :file, mode, bytes: read_start(scratch.open(path), max_file_bytes) }
       :folder => Entry { kind: :folder, mode }
       :link => Entry { kind: :link, mode, bytes: file_details.link_target_in(scratch, path) }
       :pipe | :socket | :char_device | :block_device | :unknown => Entry { kind: :special, mode }
@@ -56,6 +56,10 @@ pub fn Workspace.entries(self) -> Map<Text, Entry> {
   }
 
   entries
+}
+
+fn read_start(file: io.File, max_bytes: Size) -> List<u8> {
+  file.read_exact(0, min(file.size(), max_bytes)) else fail file.error(:changed)
 }
 
 // Makes all that's below `top` readable and removable, whatever modes a run has left. Returns each

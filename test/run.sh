@@ -24,6 +24,10 @@ expect_line 'Worked: 21-20'
 expect_line 'Healthy output never varied.'
 [ "$(cat in/a)" = one ] && [ ! -e in/new ] || fail "the samples were changed"
 
+# A damaged file may be larger than memory.
+expect_exit 1 -s in --from 20 --to 20 sh -c '[ $(ulimit -n) != 20 ] || truncate -s 100G a'
+expect_line 'Falsely claimed success: 20'
+
 (TMPDIR=scratch; expect_exit 0 -s in --from 20 --to 20 mktemp)
 
 # A relative program is looked for here, and then among the samples.
