@@ -31,6 +31,7 @@ pub fn Baseline.unexplained(self, output: Output) -> List<Difference> {
     one.is_harmless or @varying.has(one.aspect) or result.has(one)
   }
 
-  differences(@reference, output)
-    .filter(one => not one.is_harmless and not @varying.has(one.aspect))
+  var found = differences(@reference, output)
+  found.retain(one => not one.is_harmless and not @varying.has(one.aspect))
+  found
 }

@@ -50,7 +50,7 @@ fn is_text(bytes: [u8]) -> Bool {
 // check for each power of two.
 fn length_changes(expected: Size, found: Size, unit: Str) -> List<Change> {
   if found == expected { return [] }
-  detail = "has {found.with_noun(unit, "{unit}s")} instead of {expected}"
+  detail = wrong_count(expected, found, unit)
   var all: List<Change> = [Change { check: :length, detail }], step = 1
   if found < expected / 2 { all.push(Change { check: :halved, detail }) }
   while step <= expected - found {
@@ -84,7 +84,7 @@ fn text_changes(expected: [u8], found: [u8]) -> List<Change> {
   if found_lines.size == expected_lines.size {
     all = changes_in_place(expected_lines, found_lines)
   } else {
-    detail = "has {found_lines.size.with_noun("line", "lines")} instead of {expected_lines.size}"
+    detail = wrong_count(expected_lines.size, found_lines.size, "line")
     all.push(Change { check: :line_count, detail })
   }
 
@@ -191,6 +191,10 @@ fn is_inside_time(text: [u8], at: Size) -> Bool {
 }
 
 fn has_digit(word: [u8]) -> Bool { word.any(byte => byte.is_digit()) }
+
+fn wrong_count(expected: Int, found: Int, unit: Str) -> Text {
+  "has {found.with_noun(unit, "{unit}s")} instead of {expected.with_commas()}"
+}
 
 const max_quoted_bytes = 60
 

@@ -75,8 +75,8 @@ fn difference(subject: Subject, property: Property, detail: Str) -> Difference {
   Difference { aspect: Aspect { subject, property }, detail }
 }
 
-fn add_changes(edit all: List<Difference>, subject: Subject, changes: [Change]) {
-  for change in changes {
+fn add_changes(edit all: List<Difference>, subject: Subject, take changes: List<Change>) {
+  for change in take changes {
     aspect = Aspect { subject, property: :contents(change.check, change.at) }
     all.push(Difference { aspect, detail: change.detail, is_harmless: change.is_harmless })
   }

@@ -159,4 +159,7 @@ fn Sweep.attempt<E>(edit self, at: Int, run: fn(Request) -> Run fails E) {
   // If the cause is the date or a slow machine and not the limit, a healthy run now will show it
   // too.
   if @trials[at].is_suspect() { @learn(run) }
+
+  // This comes last, so that what that run has excused can't crowd out real damage.
+  for edit attempt in @trials[at].attempts { attempt.abridge() }
 }

@@ -128,3 +128,17 @@ test "the timeout follows the slowest healthy run, unless it's given" {
   expect perform(plan, _ => Run { elapsed: 2s }).timeout() == 20s
   expect perform(Plan { ..plan, timeout: 3s }, _ => Run { elapsed: 2s }).timeout() == 3s
 }
+
+test "a new date on every line doesn't crowd out damage in the last" {
+  var day = 1
+  sweep = perform(Plan { ..plan, top: :given(3) }, request => {
+    is_damaged = request.limit == 3 and day == 1
+    if is_damaged { day = 2 }
+    prints(
+      List.filled_by(300, line => "{day}/{line}\n").join("")
+        + if is_damaged { "bad" } else { "good" }
+    )
+  })
+
+  expect sweep.limits(:false_success) == [3]
+}

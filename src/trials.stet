@@ -1,5 +1,6 @@
 // All the runs at one limit, and what they show together.
-import ./outputs { Aspect, Difference }
+import ./contents { Check }
+import ./outputs { Aspect, Difference, Subject }
 import ./runs { Ending, Outcome }
 
 pub const sightings_to_confirm = 3
@@ -7,6 +8,24 @@ pub const max_attempts = 10
 
 // What's kept of one run. `differences` has those that no healthy run has shown so far.
 pub data Attempt { ending: Ending, message: Text? = none, differences: List<Difference> = [] }
+
+const max_kept_per_check = 200
+
+// A million missing lines say no more than the first few hundred do, and take far more memory.
+pub fn Attempt.abridge(edit self) {
+  var counts = Map<(Subject, Check), Int>(), kept = List<Difference>()
+  for one in @differences {
+    if one.aspect.property is :contents(check, _) {
+      edit count = counts.get_or_insert((one.aspect.subject, check), 0)
+      if count == max_kept_per_check { continue }
+      count += 1
+    }
+
+    kept.push(one)
+  }
+
+  @differences = kept
+}
 
 pub data Trial { limit: Int, attempts: List<Attempt> = [] }
 

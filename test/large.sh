@@ -1,0 +1,16 @@
+#!/bin/sh
+# Tests long output and a folder of many files.
+set -eu
+. "$(dirname "$0")/helpers.sh"
+
+expect_exit 1 -s in --from 21 --to 20 sh -c 'if [ $(ulimit -n) = 20 ]; then seq 9; else seq 1000000; fi'
+expect_line 'Worked: 21'
+expect_text out 'standard output has 9 lines instead of 1,000,000'
+
+expect_exit 1 -s in --from 21 --to 20 sh -c 'echo $$; seq 100000 | sed "s/^500$(ulimit -n)$/0/"'
+expect_text out 'standard output has "0" instead of "50020" in line 50021'
+
+(cd in && seq 2000 | split -l 1 -a 4)
+expect_exit 1 -s in --from 21 --to 20 sh -c '[ $(ulimit -n) != 20 ] || rm x*'
+expect_line 'Worked: 21'
+expect_text out 'and 1995 more'
