@@ -24,7 +24,19 @@ pub table Aborted | message: Str {
   unkillable      | "a run couldn't be killed, so no more were started"
 }
 
-fn Launch.start_options(self) -> exec.Start {
+fn Launch.start(self) -> exec.StartResult {
+  claim before exec.start(_, asked) {
+    asked.extra_fds.is_empty() and not asked.passes_inherited_fds and asked.group is :tree(_)
+  }
+
+  claim before exec.start(_, asked) {
+    match @limit {
+      some(limit) =>
+        asked.limits.any(one => one.resource == :files and one.soft == limit and one.hard == limit)
+      none => asked.limits.all(one => one.resource != :files)
+    }
+  }
+
   // A core file for each crash would be slow to write.
   var limits: List<exec.ResourceLimit> = [exec.ResourceLimit { resource: :core, soft: 0, hard: 0 }]
 
@@ -33,7 +45,7 @@ fn Launch.start_options(self) -> exec.Start {
     limits.push(exec.ResourceLimit { resource: :files, soft: limit, hard: limit })
   }
 
-  exec.Start {
+  options = exec.Start {
     input: :discard,
     output: :pipe,
     error: :pipe,
@@ -42,13 +54,15 @@ fn Launch.start_options(self) -> exec.Start {
     group: :tree(straggler_time),
     limits,
   }
+
+  exec.start(@command, options)
 }
 
 // The result has what the command printed, but none of its files.
 pub fn run(launch: Launch) -> Run {
   started_at = Clock.monotonic()
   var running = Running { set: Children<Int>.new(0) }
-  started = exec.start(launch.command, launch.start_options())
+  started = launch.start()
   _ = running.set.add(key, started, stop: exec.StopOptions { signal: :kill })
   ending = running.supervise(launch.timeout, launch.max_output_bytes)
   Run { ending, output: take running.output, elapsed: Clock.monotonic() - started_at }

@@ -28,7 +28,12 @@ pub data Change { check: Check, at: Int = 0, detail: Text, is_harmless: Bool = f
 // Returns the checks that `found` fails, with the most telling first.
 pub fn changes(expected: [u8], found: [u8]) -> List<Change> {
   claim if expected == found { result.is_empty() }
-  claim if expected != found { result.last() is some(change) and change.check == :bytes }
+  claim if expected != found {
+    result.last() is some(change)
+      and change.check == :bytes
+      and change.at == 0
+      and not change.is_harmless
+  }
 
   if expected == found { return [] }
   var all = List<Change>()

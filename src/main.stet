@@ -40,6 +40,11 @@ type HealthyRuns = Int where it >= 2, "has to be at least 2, to show what varies
 type Timeout = Duration where it > 0s, "has to be more than 0s"
 type Mebibytes = u32 where it >= 1, "has to be at least 1"
 
+// No run starts unless its folder has just been refreshed.
+claim before child.run(_) inside run_afresh {
+  Workspace.refresh returned _ and not child.run called
+}
+
 // This is the usual soft limit, so a command that needs more has to ask for it with --from.
 const highest_searched_limit = 1024
 

@@ -31,6 +31,8 @@ pub data Difference { aspect: Aspect, detail: Text, is_harmless: Bool = false }
 
 // Whether one run that differs in this is enough to show damage.
 pub fn Aspect.is_conclusive(self) -> Bool {
+  claim if @property is :presence | :name | :kind | :contents(:bytes, _) { result }
+
   if @property is :contents(check, _) { check.conclusive } else { true }
 }
 
@@ -45,25 +47,30 @@ pub fn Subject.label(self) -> Text {
 
 pub fn Difference.sentence(self) -> Text { "{@aspect.subject.label()} {@detail}" }
 
+spec fn reports(all: [Difference], subject: Subject, property: Property) -> Bool {
+  all.any(
+    one => one.aspect.subject == subject and one.aspect.property == property and not one.is_harmless
+  )
+}
+
+// Whether `all` reports the entry at `path`, if that's missing or its contents have changed.
+spec fn covers(all: [Difference], path: Text, expected: Entry, found: Output) -> Bool {
+  match found.entries.get(path) {
+    none => reports(all, :entry(path), :presence) or reports(all, :entry(path), :name)
+    some(other) if other.kind != expected.kind => reports(all, :entry(path), :kind)
+    some(other) => other.bytes == expected.bytes or reports(all, :entry(path), :contents(:bytes, 0))
+  }
+}
+
 pub fn differences(expected: Output, found: Output) -> List<Difference> {
-  var all = List<Difference>()
-  add_changes(edit all, :stdout, contents.changes(expected.stdout, found.stdout))
-  add_changes(edit all, :stderr, contents.word_changes(expected.stderr, found.stderr))
+  claim if found.stdout != expected.stdout { reports(result, :stdout, :contents(:bytes, 0)) }
+  claim every path, entry in expected.entries { covers(result, path, entry, found) }
+
+  var all = about(:stdout, contents.changes(expected.stdout, found.stdout))
+  all.append(about(:stderr, contents.word_changes(expected.stderr, found.stderr)))
 
   renames = match_renames(expected.entries, found.entries)
-  for path, entry in expected.entries {
-    subject = Subject.entry(path)
-    if found.entries.get(path) is some(other) {
-      compare_entries(edit all, subject, entry, other)
-    } else if renames.new_paths.get(path) is some(new_path) {
-      all.push(difference(subject, :name, "is missing, and {new_path} is there instead"))
-      other = found.entries.get(new_path) else panic("a new path is one of those found")
-      compare_entries(edit all, subject, entry, other)
-    } else {
-      all.push(difference(subject, :presence, "is missing"))
-    }
-  }
-
+  for path, entry in expected.entries { all.append(entry_differences(path, entry, found, renames)) }
   if renames.unmatched.first() is some(path) {
     all.push(difference(:folder, :extra_entries, "has {path} left over"))
   }
@@ -71,28 +78,58 @@ pub fn differences(expected: Output, found: Output) -> List<Difference> {
   all
 }
 
-fn difference(subject: Subject, property: Property, detail: Str) -> Difference {
-  Difference { aspect: Aspect { subject, property }, detail }
+fn entry_differences(
+  path: Text,
+  expected: Entry,
+  found: Output,
+  renames: Renames,
+) -> List<Difference> {
+  claim covers(result, path, expected, found)
+
+  subject = Subject.entry(path)
+  if found.entries.get(path) is some(other) { return compare_entries(subject, expected, other) }
+  new_path = renames.new_paths.get(path) else return [difference(subject, :presence, "is missing")]
+  renamed = found.entries.get(new_path) else panic("a new path is one of those found")
+  var all: List<Difference> = [
+    difference(subject, :name, "is missing, and {new_path} is there instead"),
+  ]
+  all.append(compare_entries(subject, expected, renamed))
+  all
 }
 
-fn add_changes(edit all: List<Difference>, subject: Subject, take changes: List<Change>) {
-  for change in take changes {
-    aspect = Aspect { subject, property: :contents(change.check, change.at) }
-    all.push(Difference { aspect, detail: change.detail, is_harmless: change.is_harmless })
+fn compare_entries(subject: Subject, expected: Entry, found: Entry) -> List<Difference> {
+  claim if found.kind != expected.kind { reports(result, subject, :kind) }
+  claim if found.kind == expected.kind and found.bytes != expected.bytes {
+    reports(result, subject, :contents(:bytes, 0))
   }
-}
 
-fn compare_entries(edit all: List<Difference>, subject: Subject, expected: Entry, found: Entry) {
   if found.kind != expected.kind {
-    all.push(difference(subject, :kind, "is {found.kind.noun} instead of {expected.kind.noun}"))
-    return
+    return [difference(subject, :kind, "is {found.kind.noun} instead of {expected.kind.noun}")]
   }
 
-  add_changes(edit all, subject, contents.changes(expected.bytes, found.bytes))
+  var all = about(subject, contents.changes(expected.bytes, found.bytes))
   if found.mode != expected.mode {
     detail = "has mode {found.mode.to_radix(8, 3)} instead of {expected.mode.to_radix(8, 3)}"
     all.push(difference(subject, :mode, detail))
   }
+
+  all
+}
+
+fn about(subject: Subject, changes: [Change]) -> List<Difference> {
+  claim every change in changes {
+    change.is_harmless or reports(result, subject, :contents(change.check, change.at))
+  }
+
+  changes.map(change => Difference {
+    aspect: Aspect { subject, property: :contents(change.check, change.at) },
+    detail: change.detail,
+    is_harmless: change.is_harmless,
+  })
+}
+
+fn difference(subject: Subject, property: Property, detail: Str) -> Difference {
+  Difference { aspect: Aspect { subject, property }, detail }
 }
 
 // `new_paths` is keyed by expected path. `unmatched` has the found paths that stand in for nothing.

@@ -53,6 +53,20 @@ pub fn Trial.times(self, outcome: Outcome) -> Int {
 // Returns none if the limit isn't to be listed under this outcome. One flawed run is enough to keep
 // it from being listed as harmless.
 pub fn Trial.finding(self, outcome: Outcome) -> Finding? {
+  claim if result is some(found) { found.limit == @limit and found.outcome == outcome }
+
+  // A single success with damaged output is reported, and the limit is never said to have worked.
+  claim every attempt in @attempts {
+    if attempt.ending is :exited(0) and attempt.differences.any(one => one.aspect.is_conclusive()) {
+      (outcome != :false_success or result is not none) and (outcome != :worked or result is none)
+    }
+  }
+
+  // Nothing is called a false success without a difference that no healthy run has explained.
+  claim if result is some(found) and outcome == :false_success {
+    found.example.ending is :exited(0) and @attempts.any(attempt => attempt.differences.size > 0)
+  }
+
   if not outcome.is_flaw and @attempts.any(attempt => @outcome_of(attempt).is_flaw) { return none }
   first = try @attempts.first_where(attempt => @outcome_of(attempt) == outcome)
   damage = first.differences.filter(one => @is_damage(one.aspect))
@@ -81,6 +95,14 @@ pub fn Trial.needs_attempt(self) -> Bool {
 pub fn Trial.excuse(edit self, varying: Set<Aspect>) {
   claim every attempt in @attempts {
     every one in attempt.differences { not varying.has(one.aspect) }
+  }
+
+  // Every other difference stays.
+  claim @attempts.size == old @attempts.size
+  claim every at, attempt in old @attempts {
+    every one in attempt.differences {
+      varying.has(one.aspect) or @attempts[at].differences.has(one)
+    }
   }
 
   for edit attempt in @attempts {
