@@ -15,3 +15,24 @@
 4. A run that hangs or prints without end is stopped, with all that it started, before the next begins.
 5. Every run gets a fresh copy of my folder, and the tester never changes the original.
 6. A flaw is only called confirmed if it happened again.
+
+## Other rules
+- A limit with a flaw is rerun until that has been seen three times, or for ten runs in all. It's
+  listed under each flaw that it showed, and then under no harmless outcome.
+- A healthy run that fails ends the test with no report, even midway. Healthy runs get five minutes,
+  unless `--timeout` is given.
+- "Never started" means that the program couldn't be executed, or that it exited with 127 and the
+  first thing it printed was the dynamic loader's complaint.
+- Death by any signal is a crash, and so are a shell's exit codes for SIGILL, SIGTRAP, SIGABRT,
+  SIGBUS, SIGFPE and SIGSEGV. Any other nonzero exit is an honest failure, whatever files it left.
+- A run that prints more than `--max-output`, on both streams together, is listed as hung.
+- Processes that a command leaves behind get half a second to finish, and are then killed.
+- A command gets /dev/null as its input, an empty TMPDIR of its own, and no core files.
+- A relative path to the program is looked for from the current folder, and then in the copy.
+- The copy keeps modes, modification times and links that stay inside it. Hard links become separate
+  files. Samples with a pipe, a socket, a device or a link that may lead out are refused.
+- `--samples` can't name a link that's in the temporary folder and leads out of it.
+- Output that depends on the limit by design, as that of `ulimit -n` does, counts as damaged.
+- The files of two runs are held in memory, and comparing text that differs takes some hundreds of
+  bytes for each line. A file is read only to 16 MiB past the size of the largest healthy one.
+- Ctrl-C kills the current run and removes the copy. No report is printed.

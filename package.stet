@@ -5,3 +5,4 @@ limits src/main.stet
   may read $--samples, ., /proc
   may edit $TMPDIR, /tmp
   may run anything
+  only src/main may use exec.any_program
