@@ -78,7 +78,8 @@ output varies or the damage comes and goes.
 
 - The comparison reports any change to standard output, and any expected file that's missing or has
   other contents.
-- Exactly the differences that healthy runs have shown are excused.
+- A part of the output counts as varying just when a healthy run has differed there. Differences in
+  such a part are left out when a run is compared.
 - If a limit's record has a run that exited with 0 and an unexcused difference of that kind, the
   limit is classed as a false success, and never as having worked.
 - The exit code for a report is 0 just when none of its findings is a flaw, and 1 just when a flaw is
@@ -89,7 +90,8 @@ output varies or the damage comes and goes.
 ## What's only tested
 
 - Finding damage inside output that varies, and telling it from chance. That's statistical, so a
-  variation that's rarer than about one run in 100 can be reported as unconfirmed.
+  variation that's rarer than about one run in 100 can be reported as unconfirmed, or with very bad
+  luck as confirmed.
 - Leftover files, modes, varying file names and standard error.
 - The order of runs, and carrying each run's differences through its record to the report.
 - On real processes: that no descriptor leaks, that the limit takes effect, that nothing of a stopped
