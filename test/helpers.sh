@@ -31,3 +31,8 @@ expect_text() {
 expect_line() {
   grep -qxF -- "$1" out || fail "expected the line '$1'"
 }
+
+# Compares the whole report with standard input.
+expect_report() {
+  diff - out || fail "the report isn't as expected"
+}
