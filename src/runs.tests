@@ -30,3 +30,52 @@ test message_in {
   "Traceback\n  oops\n\n"               => "oops"
   "a: Too many open files\ngiving up\n" => "a: Too many open files"
 }
+
+// Lines that a run may print. Those from `refusal` on only resemble a part of a crash report.
+table Line       | text: Str {
+  sanitizer      | "==8==ERROR: AddressSanitizer: SEGV"
+  rust_panic     | "thread 'main' (8) panicked at a.rs:4:9:"
+  go_panic       | "panic: nil map"
+  go_fatal       | "fatal error: out of memory"
+  goroutine      | "goroutine 1 [running]:"
+  refusal        | "a.txt: Too many open files"
+  blank          | ""
+  leak_checker   | "==8==ERROR: LeakSanitizer: fatal error: no threads"
+  idle_thread    | "thread 'main' gave up"
+  quoted_rust    | " thread 'main' panicked at a.rs:4:9:"
+  quoted_go      | " panic: nil map"
+  panic_option   | "panic:off"
+  fatal_option   | "fatal error:off"
+  quoted_routine | " goroutine 1"
+  routine_count  | "goroutines: 4"
+}
+
+fn first_crash_in(lines: [Line]) -> Line? {
+  for at, line in lines {
+    if line is :sanitizer | :rust_panic { return line }
+    if line is :go_panic | :go_fatal and lines[at + 1..].has(:goroutine) { return line }
+  }
+
+  none
+}
+
+fn exiting(code: Int, stderr: Str) -> Run {
+  output = Output { stderr: stderr.bytes }
+  Run { ending: ending_of_exit(code, output), output }
+}
+
+test "a failure is a crash just when it has a crash line, and the first is quoted" (
+  lines: List<Line>,
+  last_break: Bool,
+) {
+  stderr = lines.map(line => line.text).join("\n") + if last_break { "\n" } else { "" }
+  for code in [1, 2, 101, 127, 255] {
+    run = exiting(code, stderr)
+    if first_crash_in(lines) is some(line) {
+      expect classify(run.ending, is_damaged: false) == :crashed
+      expect run.message() == line.text
+    } else {
+      expect classify(run.ending, is_damaged: false) == :failed_honestly
+    }
+  }
+}
