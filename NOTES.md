@@ -15,6 +15,7 @@
 4. A run that hangs or prints without end is stopped, with all that it started, before the next begins.
 5. Every run gets a fresh copy of my folder, and the tester never changes the original.
 6. A flaw is only called confirmed if it happened again.
+7. If my command fails with a crash line, that limit is never listed as an honest failure.
 
 ## Other rules
 - A limit with a flaw is rerun until that has been seen three times, or for ten runs in all. It's
@@ -24,7 +25,8 @@
 - "Never started" means that the program couldn't be executed, or that it exited with 127 and the
   first thing it printed was the dynamic loader's complaint.
 - Death by any signal is a crash, and so are a shell's exit codes for SIGILL, SIGTRAP, SIGABRT,
-  SIGBUS, SIGFPE and SIGSEGV. Any other nonzero exit is an honest failure, whatever files it left.
+  SIGBUS, SIGFPE and SIGSEGV. Any other nonzero exit with no crash line is an honest failure,
+  whatever files it left.
 - A run that prints more than `--max-output`, on both streams together, is listed as hung.
 - Processes that a command leaves behind get half a second to finish, and are then killed.
 - A command gets /dev/null as its input, an empty TMPDIR of its own, and no core files.

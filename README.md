@@ -63,6 +63,18 @@ samples/count.py has a flaw that's easy to write by accident:
 Name the real program, as that does. A wrapper script may need more descriptors than your code, and
 then it fails first.
 
+## How a crash is recognized
+
+A run has crashed if it dies of a signal, or exits with a shell's code for a crash, such as 139. It
+has also crashed if it exits with another nonzero code and its standard error has a crash line:
+
+- a line that contains `ERROR: AddressSanitizer:`
+- a line that begins with `panic: ` or `fatal error: `, if a later line begins with `goroutine `
+- a line that begins with `thread '` and contains `panicked at`
+
+The report quotes the first such line. Other ways of reporting a crash aren't recognized, so an
+uncaught exception, for example, is an honest failure.
+
 ## How output is judged
 
 Standard output and every file are compared with the first healthy run's. Whatever was the same in
@@ -82,6 +94,9 @@ output varies or the damage comes and goes.
   such a part are left out when a run is compared.
 - If a limit's record has a run that exited with 0 and an unexcused difference of that kind, the
   limit is classed as a false success, and never as having worked.
+- An exit is never classed as an honest failure if a crash line was found in its standard error. If
+  a limit's record has a run that reported a crash, the limit is classed as crashed, and never as
+  having failed honestly.
 - The exit code for a report is 0 just when none of its findings is a flaw, and 1 just when a flaw is
   counted three times.
 - A run only starts after its folder has been refreshed. It's asked for with no extra descriptors,
@@ -92,6 +107,7 @@ output varies or the damage comes and goes.
 - Finding damage inside output that varies, and telling it from chance. That's statistical, so a
   variation that's rarer than about one run in 100 can be reported as unconfirmed, or with very bad
   luck as confirmed.
+- Finding the crash lines in standard error.
 - Leftover files, modes, varying file names and standard error.
 - The order of runs, and carrying each run's differences through its record to the report.
 - On real processes: that no descriptor leaks, that the limit takes effect, that nothing of a stopped

@@ -154,6 +154,7 @@ fn describe(ending: Ending) -> Text {
     :exited(code) if runs.relayed_crash(code) is some(signal) =>
       "exited with {code}, which is how a shell reports {signal_name(signal.number)}"
     :exited(code) => "exited with {code}"
+    :reported_crash(code) => "exited with {code}, after reporting a crash"
     :killed(signal) => "killed by {signal_name(signal)}"
     :not_started(reason) => "didn't start: {reason}"
     :stopped(stall) => match stall.cause {

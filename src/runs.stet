@@ -5,6 +5,7 @@ import ./procfs { Snapshot }
 
 pub type Ending =
   | exited(code: Int)
+  | reported_crash(code: Int)  // It exited, with a crash line on standard error.
   | killed(signal: Int)
   | not_started(reason: Text)
   | stopped(Stall)  // by the tester
@@ -29,12 +30,12 @@ pub fn classify(ending: Ending, is_damaged: Bool) -> Outcome {
   claim (result == :worked) == (ending is :exited(0) and not is_damaged)
   claim (result == :false_success) == (ending is :exited(0) and is_damaged)
   claim (result == :hung) == (ending is :stopped(_))
-  claim if ending is :killed(_) { result == :crashed }
+  claim if ending is :killed(_) | :reported_crash(_) { result == :crashed }
 
   match ending {
     :exited(0) => if is_damaged { :false_success } else { :worked }
     :exited(code) => if relayed_crash(code) is none { :failed_honestly } else { :crashed }
-    :killed(_) => :crashed
+    :killed(_) | :reported_crash(_) => :crashed
     :not_started(_) => :never_started
     :stopped(_) => :hung
   }
@@ -56,6 +57,12 @@ pub table relayed_crash(exit_code: Int) -> SignalKind? {
 pub fn ending_of_exit(code: Int, output: Output) -> Ending {
   claim if code == 0 { result is :exited(0) } else { result is not :exited(0) }
 
+  // A failure is never called honest if a crash line was found.
+  claim if crash_line(output.stderr) is not none { classify(result, false) != :failed_honestly }
+  claim if result is :reported_crash(reported) {
+    reported == code and code != 0 and crash_line(output.stderr) is not none
+  }
+
   (first_line, _) = output.stderr.cut('\n')
   is_loader = first_line.contains("error while loading shared libraries")
     or first_line.starts_with("Error loading shared library")
@@ -63,19 +70,48 @@ pub fn ending_of_exit(code: Int, output: Output) -> Ending {
     return :not_started("its shared libraries couldn't be loaded")
   }
 
+  if code != 0 and relayed_crash(code) is none and crash_line(output.stderr) is not none {
+    return :reported_crash(code)
+  }
+
   :exited(code)
+}
+
+// AddressSanitizer, Rust and Go catch a crash, report it and exit with an ordinary code. This
+// returns the first line that announces such a report. Any program may use Go's words for an
+// ordinary error, so they only count if a goroutine's trace follows.
+fn crash_line(stderr: [u8]) -> [u8]? {
+  var first: [u8]? = none, go_line: [u8]? = none
+  for line in stderr.split('\n') {
+    if go_line is not none and line.starts_with("goroutine ") { return go_line }
+    if first is not none { continue }
+    is_rust = line.starts_with("thread '") and line.contains("panicked at")
+    if is_rust or line.contains("ERROR: AddressSanitizer:") {
+      first = line
+    } else if go_line is none
+        and (line.starts_with("panic: ") or line.starts_with("fatal error: ")) {
+      go_line = line
+    }
+  }
+
+  first
 }
 
 const max_message_bytes = 200
 
 // Returns the line of standard error that's likeliest to say what went wrong.
 pub fn Run.message(self) -> Text? {
+  stderr = @output.stderr
+  line = try if @ending is :reported_crash(_) { crash_line(stderr) } else { error_line(stderr) }
+  line.trim().first_items(max_message_bytes).trim_partial_char().utf8_lossy()
+}
+
+fn error_line(stderr: [u8]) -> [u8]? {
   var best: [u8]? = none
-  for part in @output.stderr.split('\n') {
-    line = part.trim()
-    if not line.is_empty() { best = line }
+  for line in stderr.split('\n') {
+    if not line.trim().is_empty() { best = line }
     if line.contains("oo many open files") { break }
   }
 
-  (try best).first_items(max_message_bytes).trim_partial_char().utf8_lossy()
+  best
 }

@@ -4,6 +4,7 @@ test classify {
   :exited(1), true                              => :failed_honestly
   :exited(127), false                           => :failed_honestly
   :exited(139), false                           => :crashed
+  :reported_crash(2), false                     => :crashed
   :killed(6), false                             => :crashed
   :not_started("why"), false                    => :never_started
   :stopped(Stall { cause: :flooded(9) }), false => :hung
@@ -78,4 +79,26 @@ test "a failure is a crash just when it has a crash line, and the first is quote
       expect classify(run.ending, is_damaged: false) == :failed_honestly
     }
   }
+}
+
+test "a crash line changes nothing for a run that ended in another way" {
+  stderr = "{Line.sanitizer.text}\nlast words\n"
+  expect exiting(0, stderr).ending == :exited(0)
+  expect exiting(134, stderr).ending == :exited(134)
+  expect exiting(127, "Error loading shared library\n{stderr}").ending is :not_started(_)
+
+  ending = each(
+    Ending.exited(0),
+    :exited(134),
+    :killed(6),
+    :not_started("why"),
+    :stopped(Stall { cause: :flooded(9) }),
+  )
+
+  expect Run { ending, output: Output { stderr: stderr.bytes } }.message() == "last words"
+}
+
+test "a crash line is trimmed and shortened" {
+  expect exiting(1, "  {Line.sanitizer.text}\r\n").message() == Line.sanitizer.text
+  expect exiting(2, "panic: {"é".repeat(200)}\ngoroutine 1").message() == "panic: {"é".repeat(96)}"
 }

@@ -62,6 +62,11 @@ pub fn Trial.finding(self, outcome: Outcome) -> Finding? {
     }
   }
 
+  // A single run that reported a crash is listed as one, and the limit never as an honest failure.
+  claim if @attempts.any(attempt => attempt.ending is :reported_crash(_)) {
+    (outcome != :crashed or result is not none) and (outcome != :failed_honestly or result is none)
+  }
+
   // Nothing is called a false success without a difference that no healthy run has explained.
   claim if result is some(found) and outcome == :false_success {
     found.example.ending is :exited(0) and @attempts.any(attempt => attempt.differences.size > 0)

@@ -10,6 +10,10 @@ expect_text out 'standard output has 9 lines instead of 1,000,000'
 expect_exit 1 -s in --from 21 --to 20 sh -c 'echo $$; seq 100000 | sed "s/^500$(ulimit -n)$/0/"'
 expect_text out 'standard output has "0" instead of "50020" in line 50021'
 
+# Each of these lines would be a crash line if a goroutine's trace followed it.
+expect_exit 0 -s in --from 20 --to 20 sh -c '[ $(ulimit -n) != 20 ] || ! yes "panic: x" | head -c 60M >&2'
+expect_line 'Failed honestly: 20'
+
 (cd in && seq 2000 | split -l 1 -a 4)
 expect_exit 1 -s in --from 21 --to 20 sh -c '[ $(ulimit -n) != 20 ] || rm x*'
 expect_line 'Worked: 21'
