@@ -85,3 +85,42 @@ test "a change to a steady field is seen, whatever varies around it" (fields: Li
   is_accepted = accepts([report_of(fields, 0), report_of(fields, 1)], report_of(fields, 2))
   expect not (is_damaged and is_accepted)
 }
+
+// With so few lines, made of the same words, some counts are often steady while the rest vary.
+table Line | text: Str | quoted: Str {
+  short    | "a"       | `"a"`
+  long     | "a a"     | `"a a"`
+  blank    | ""        | "a line break"
+}
+
+data Page { lines: List<Line>, lacks_last_break: Bool }
+
+fn Page.count(self, line: Line) -> Int { @lines.count(other => other == line) }
+
+fn Page.output(self, is_file: Bool) -> Output {
+  var text = @lines.map(line => "{line.text}\n").join("")
+  if @lacks_last_break and @lines.last() != :blank { _ = text.pop() }
+  if is_file { with_files([("rows", text)]) } else { printing(text) }
+}
+
+// The lines that every healthy page has equally often, and `found` has more often.
+fn repeated_lines(healthy: [Page], found: Page) -> List<Line> {
+  Set.of(healthy[0].lines).keys().filter(line => {
+    steady = healthy[0].count(line)
+    healthy.all(page => page.count(line) == steady) and found.count(line) > steady
+  })
+}
+
+fn damage_in(healthy: [Page], found: Page, is_file: Bool) -> List<Difference> {
+  learned_from(healthy.map(page => page.output(is_file))).unexplained(found.output(is_file))
+}
+
+test "one run that repeats a steady line is damaged, whatever else varies" (
+  healthy: [Page; 3],
+  found: Page,
+  is_file: Bool,
+) {
+  if not repeated_lines(healthy, found).is_empty() {
+    expect damage_in(healthy, found, is_file).any(one => one.aspect.is_conclusive())
+  }
+}
