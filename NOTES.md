@@ -1,12 +1,12 @@
 # Notes
 
 ## Open questions
-- **What is damage that doesn't repeat?** The spec wants damage always caught, and natural variation
-  never blamed. A difference that shows up once could be either. It's reported as unconfirmed, with
-  an exit code of its own, so the limit is neither said to work nor blamed.
-- **Is standard error output?** Here it may gain text, since a warning beside a correct result does
-  no harm. It may not lose words that every healthy run printed.
-- **Is a file that's left over damage?** Here it is, since removing it may have been the job.
+- **What if healthy runs keep repeating different lines?** Rules 2 and 8 then clash, as one more
+  repeat is probably chance. Once three healthy runs have each repeated a line that had been steady
+  in a stream or file, a repeat there only counts if three runs at a limit have the same one.
+- **May a line whose count varies go missing?** More of it is never blamed. But if the first healthy
+  run had it least often, and a limited run has it less often still, that's reported as lost output,
+  by rule 1. If another healthy run had it less often than the first, its loss is excused.
 
 ## Rules that must always hold
 1. If my command exits with 0 and its output is missing or damaged, I'm told.
@@ -16,8 +16,17 @@
 5. Every run gets a fresh copy of my folder, and the tester never changes the original.
 6. A flaw is only called confirmed if it happened again.
 7. If my command fails with a crash line, that limit is never listed as an honest failure.
+8. If my command exits with 0 and repeats a line more often than every healthy run steadily did, I'm
+   told.
 
 ## Other rules
+- Damage that doesn't repeat is reported as unconfirmed, so the limit is neither said to work nor
+  blamed.
+- Standard error may gain text, but may not lose words that every healthy run printed.
+- A file that's left over is damage.
+- A repeated line is only named if there's nothing else to show for its stream or file, and it's the
+  one that came first in the first healthy run. A last line is counted with or without its break.
+  Repeats are looked for in standard output even if that isn't text.
 - A limit with a flaw is rerun until that has been seen three times, or for ten runs in all. It's
   listed under each flaw that it showed, and then under no harmless outcome.
 - A healthy run that fails ends the test with no report, even midway. Healthy runs get five minutes,

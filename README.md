@@ -82,6 +82,15 @@ all healthy runs has to match byte for byte. Where something varies, such as a t
 of lines or a file's name, only that is ignored, and the words, lines and blocks around it are still
 checked. A wrong value in a part that varies can't be seen.
 
+A line that appears equally often in every healthy run's standard output or text file has to appear
+just that often, whatever else varies there. A line whose count varies may appear more often, and
+standard error may gain text. Where the number of lines varies, an added line that no healthy run
+printed can't be told from variation, and isn't caught.
+
+One run with a repeated line is enough to be reported. But if healthy runs keep repeating different
+lines, as when a process ID matches one of a list of numbers, the same line has to be repeated in
+three runs at a limit.
+
 A suspect run is repeated, with a healthy run after each try. Anything that those show to vary is
 excused at every limit. A false success only stands against at least 20 healthy runs, or 100 if
 output varies or the damage comes and goes.
@@ -94,6 +103,8 @@ output varies or the damage comes and goes.
   such a part are left out when a run is compared.
 - If a limit's record has a run that exited with 0 and an unexcused difference of that kind, the
   limit is classed as a false success, and never as having worked.
+- The same goes for a line that's on record as repeated, unless the record says that healthy runs
+  keep repeating lines there.
 - An exit is never classed as an honest failure if a crash line was found in its standard error. If
   a limit's record has a run that reported a crash, the limit is classed as crashed, and never as
   having failed honestly.
@@ -104,9 +115,9 @@ output varies or the damage comes and goes.
 
 ## What's only tested
 
-- Finding damage inside output that varies, and telling it from chance. That's statistical, so a
-  variation that's rarer than about one run in 100 can be reported as unconfirmed, or with very bad
-  luck as confirmed.
+- Finding damage inside output that varies, such as a lost or repeated line, and telling it from
+  chance. That's statistical, so a variation that's rarer than about one run in 100 can be reported
+  as unconfirmed, or with very bad luck as confirmed.
 - Finding the crash lines in standard error.
 - Leftover files, modes, varying file names and standard error.
 - The order of runs, and carrying each run's differences through its record to the report.

@@ -1,4 +1,5 @@
 import ./helpers { printing, with_files }
+import ./trials { Attempt, Trial }
 
 fn learned_from(healthy: [Output]) -> Baseline {
   var baseline = Baseline.new(healthy[0])
@@ -111,8 +112,10 @@ fn repeated_lines(healthy: [Page], found: Page) -> List<Line> {
   })
 }
 
-fn damage_in(healthy: [Page], found: Page, is_file: Bool) -> List<Difference> {
-  learned_from(healthy.map(page => page.output(is_file))).unexplained(found.output(is_file))
+fn trial_of(healthy: [Page], found: Page, is_file: Bool) -> Trial {
+  baseline = learned_from(healthy.map(page => page.output(is_file)))
+  attempt = Attempt { ending: :exited(0), differences: baseline.unexplained(found.output(is_file)) }
+  Trial { limit: 5, attempts: [attempt], erratic: baseline.erratic() }
 }
 
 test "one run that repeats a steady line is damaged, whatever else varies" (
@@ -121,6 +124,45 @@ test "one run that repeats a steady line is damaged, whatever else varies" (
   is_file: Bool,
 ) {
   if not repeated_lines(healthy, found).is_empty() {
-    expect damage_in(healthy, found, is_file).any(one => one.aspect.is_conclusive())
+    expect trial_of(healthy, found, is_file).finding(:false_success) is not none
   }
+}
+
+test "just the steady lines are named as repeated, in order" (
+  healthy: [Page; 3],
+  found: Page,
+  is_file: Bool,
+) {
+  damage = trial_of(healthy, found, is_file).attempts[0].differences
+  named = damage.filter_map(one => one.detail.strip_prefix("has more of "))
+  expect named == repeated_lines(healthy, found).map(line => line.quoted)
+}
+
+test "a last line is the same line with or without its break" {
+  expect not accepts(["a\nb", "cold\na\nb"], "a\nb\nb")
+  expect not accepts(["a\nb\n", "cold\na\nb\n"], "a\nb\na")
+}
+
+test "a line whose count has only risen, or only fallen, may appear any more often" {
+  expect accepts(["tick\nend\n", "tick\ntick\nend\n"], "tick\ntick\ntick\nend\n")
+  expect accepts(["tick\ntick\nend\n", "tick\nend\n"], "tick\ntick\ntick\nend\n")
+}
+
+test "a line that every healthy run printed still can't vanish" {
+  expect not accepts(["tick\nend\n", "tick\ntick\nend\n"], "end\n")
+}
+
+test "lines are counted in any standard output, but not in a binary file" {
+  texts = ["\0BIN\na\n", "\0BIN\na\ncold\n", "\0BIN\na\na\n"]
+  expect not accepts(texts[..2], texts[2])
+  files = texts.map(text => with_files([("data", text[..])]))
+  expect learned_from(files[..2]).unexplained(files[2]).is_empty()
+}
+
+test "a repeated line comes after all else that's wrong with its file" {
+  baseline = learned_from([with_files([("f", "a\n")]), with_files([("f", "a\ncold\n")])])
+  var found = with_files([("f", "a\na\n")])
+  found.entries["f"].mode = 0o600
+  expect baseline.unexplained(found).map(one => one.sentence())
+    == ["f has mode 600 instead of 644", `f has more of "a"`]
 }

@@ -13,6 +13,7 @@ pub table Check   | conclusive: Bool {
   shortfall       | false  // at least `at` shorter
   block           | true
   line_count      | true
+  line_tally      | false  // how often a line appears, wherever that is
   word_tally      | true   // how often a word appears, wherever that is
   lost_word       | false  // the same, if it's less often
   lost_line       | false
@@ -46,7 +47,7 @@ pub fn changes(expected: [u8], found: [u8]) -> List<Change> {
 }
 
 // Text is UTF-8, or mostly ASCII as Latin-1 is.
-fn is_text(bytes: [u8]) -> Bool {
+pub fn is_text(bytes: [u8]) -> Bool {
   not bytes.has(0)
     and (bytes.utf8() is not none or bytes.count(byte => byte >= 0x80) < bytes.size / 8)
 }
@@ -106,6 +107,24 @@ fn text_changes(expected: [u8], found: [u8]) -> List<Change> {
 pub fn word_changes(expected: [u8], found: [u8]) -> List<Change> {
   if expected == found or expected.is_empty() { return [] }
   tally_changes(words(expected), words(found))
+}
+
+// Finds the lines that appear more often. One that appears less often is only noted as varying,
+// since a new timestamp does that too, and `changes` tells whether it's damage.
+pub fn line_tallies(expected: [u8], found: [u8]) -> List<Change> {
+  if expected == found { return [] }
+  lines = bare_lines(expected)
+  miscounts(lines, bare_lines(found)).map(one => Change {
+    check: :line_tally,
+    at: one.at,
+    detail: if one.is_loss { "" } else { "has more of {quoted(concat([lines[one.at], "\n"]))}" },
+    is_harmless: one.is_loss,
+  })
+}
+
+// The line breaks are dropped, so that a last line without one is counted along with its copies.
+fn bare_lines(text: [u8]) -> List<[u8]> {
+  text.split_inclusive('\n').map(line => line.strip_suffix("\n") else line)
 }
 
 // Compares each word with the one at the same place in the same line.

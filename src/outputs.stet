@@ -36,6 +36,8 @@ pub fn Aspect.is_conclusive(self) -> Bool {
   if @property is :contents(check, _) { check.conclusive } else { true }
 }
 
+pub fn Aspect.is_line_tally(self) -> Bool { @property is :contents(:line_tally, _) }
+
 pub fn Subject.label(self) -> Text {
   match self {
     :stdout => "standard output"
@@ -67,6 +69,7 @@ pub fn differences(expected: Output, found: Output) -> List<Difference> {
   claim every path, entry in expected.entries { covers(result, path, entry, found) }
 
   var all = about(:stdout, contents.changes(expected.stdout, found.stdout))
+  all.append(about(:stdout, contents.line_tallies(expected.stdout, found.stdout)))
   all.append(about(:stderr, contents.word_changes(expected.stderr, found.stderr)))
 
   renames = match_renames(expected.entries, found.entries)
@@ -111,6 +114,11 @@ fn compare_entries(subject: Subject, expected: Entry, found: Entry) -> List<Diff
   if found.mode != expected.mode {
     detail = "has mode {found.mode.to_radix(8, 3)} instead of {expected.mode.to_radix(8, 3)}"
     all.push(difference(subject, :mode, detail))
+  }
+
+  // This comes last, so that a repeated line is only shown if nothing else is wrong with the file.
+  if found.bytes != expected.bytes and contents.is_text(expected.bytes) {
+    all.append(about(subject, contents.line_tallies(expected.bytes, found.bytes)))
   }
 
   all

@@ -103,7 +103,10 @@ fn Sweep.learn<E>(edit self, run: fn(Request) -> Run fails E) {
   known = @baseline.varying.size
   @baseline.learn(made.output)
   if @baseline.varying.size == known { return }
-  for edit trial in @trials { trial.excuse(@baseline.varying) }
+  for edit trial in @trials {
+    trial.excuse(@baseline.varying)
+    trial.erratic = @baseline.erratic()
+  }
 }
 
 fn Sweep.find_top<E>(edit self, ceiling: Int, run: fn(Request) -> Run fails E) -> Int {
@@ -115,7 +118,7 @@ fn Sweep.find_top<E>(edit self, ceiling: Int, run: fn(Request) -> Run fails E) -
 // Returns whether the command worked every time.
 fn Sweep.try_limit<E>(edit self, limit: Int, run: fn(Request) -> Run fails E) -> Bool {
   at = @trials.size
-  @trials.push(Trial { limit })
+  @trials.push(Trial { limit, erratic: @baseline.erratic() })
   while @is_open(at) { @advance(at, run) }
   @trials[at].times(:worked) == @trials[at].attempts.size
 }

@@ -115,6 +115,73 @@ test "random output hides no missing line, and isn't blamed" {
   expect sweep.limits(:false_success) == [3]
 }
 
+test "nor does it hide a repeated line" {
+  noise = each(Noise.all)
+  var rng = random.new(each(1, 2, 3, 4))
+  sweep = perform(plan, request => {
+    prints("{"summary\n".repeat(if request.is_below(4) { 2 } else { 1 })}{noise.text(edit rng)}")
+  })
+
+  expect sweep.limits(:false_success) == [3]
+}
+
+test "a line that's repeated in a single run is reported as unconfirmed, as a lost one is" {
+  damaged = each("row 1\nrow 2\nrow 2\n", "row 1\n")
+  var count = 0, has_struck = false
+  sweep = perform(plan, request => {
+    count += 1
+    strikes = request.limit == 5 and not has_struck
+    has_struck = has_struck or strikes
+    prints(
+      "cold\n".repeat(count % 2)
+        + "wait\n".repeat(count % 3)
+        + if strikes { damaged } else { "row 1\nrow 2\n" }
+    )
+  })
+
+  expect sweep.limits(:worked) == [6, 4, 3]
+  expect sweep.trials[1].finding(:false_success)?.is_unconfirmed() == true
+}
+
+test "a repeated line is excused once a later healthy run has more or fewer of it" {
+  rare_copies = each(0, 2)
+  var count = 0
+  sweep = perform(plan, request => {
+    count += 1
+    copies = if request.limit == 5 { 3 } else if count == 50 { rare_copies } else { 1 }
+    prints("cold\n".repeat(count % 2) + "row\n".repeat(copies))
+  })
+
+  expect sweep.limits(:worked) == [6, 5, 4, 3]
+}
+
+test "a counter that matches another steady line each time isn't blamed, and hides no repeat" {
+  healthy_runs = each(2, 5)
+  rows = List.filled_by(300, row => "{row}\n").join("")
+  var count = 0
+  sweep = perform(Plan { ..plan, healthy_runs }, request => {
+    count += 1
+    prints(
+      "{count}\n{"cold\n".repeat(count % 2)}{rows}{if request.limit == 3 { "299\n" } else { "" }}"
+    )
+  })
+
+  expect sweep.limits(:worked) == [6, 5, 4]
+  expect sweep.limits(:false_success) == [3]
+}
+
+test "a different line that's repeated in each limited run is confirmed" {
+  rows = List.filled_by(20, row => "row {row}\n")
+  var count = 0
+  sweep = perform(plan, request => {
+    count += 1
+    extra = if request.limit == 3 { rows[count % 20][..] } else { "" }
+    prints("cold\n".repeat(count % 2) + rows.join("") + extra)
+  })
+
+  expect sweep.trials[3].finding(:false_success)?.times == 3
+}
+
 test "a healthy run that fails ends the sweep" {
   var is_broken = false
   expect perform(plan, request => {

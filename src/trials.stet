@@ -27,7 +27,8 @@ pub fn Attempt.abridge(edit self) {
   @differences = kept
 }
 
-pub data Trial { limit: Int, attempts: List<Attempt> = [] }
+// `erratic` has the streams and files in which a line may be repeated by chance.
+pub data Trial { limit: Int, attempts: List<Attempt> = [], erratic: Set<Subject> = Set() }
 
 // An outcome that `times` of a limit's runs had. The differences in `example` are all damage.
 pub data Finding { limit: Int, outcome: Outcome, times: Int, out_of: Int, example: Attempt }
@@ -39,7 +40,9 @@ fn Trial.sightings(self, aspect: Aspect) -> Int {
 }
 
 fn Trial.is_damage(self, aspect: Aspect) -> Bool {
-  aspect.is_conclusive() or @sightings(aspect) >= sightings_to_confirm
+  aspect.is_conclusive()
+    or (aspect.is_line_tally() and not @erratic.has(aspect.subject))
+    or @sightings(aspect) >= sightings_to_confirm
 }
 
 fn Trial.outcome_of(self, attempt: Attempt) -> Outcome {
@@ -59,6 +62,17 @@ pub fn Trial.finding(self, outcome: Outcome) -> Finding? {
   claim every attempt in @attempts {
     if attempt.ending is :exited(0) and attempt.differences.any(one => one.aspect.is_conclusive()) {
       (outcome != :false_success or result is not none) and (outcome != :worked or result is none)
+    }
+  }
+
+  // So is one that repeated a steady line, unless that happens by chance there.
+  claim every attempt in @attempts {
+    every one in attempt.differences {
+      if attempt.ending is :exited(0)
+          and one.aspect.property is :contents(:line_tally, _)
+          and not @erratic.has(one.aspect.subject) {
+        (outcome != :false_success or result is not none) and (outcome != :worked or result is none)
+      }
     }
   }
 

@@ -10,6 +10,13 @@ expect_text out 'standard output has 9 lines instead of 1,000,000'
 expect_exit 1 -s in --from 21 --to 20 sh -c 'echo $$; seq 100000 | sed "s/^500$(ulimit -n)$/0/"'
 expect_text out 'standard output has "0" instead of "50020" in line 50021'
 
+# The first healthy run alone prints a line more.
+expect_exit 1 -s in --from 20 --to 20 sh -c '
+  if mkdir "$HERE/cache" 2> /dev/null; then echo cold; fi
+  seq 20000
+  [ $(ulimit -n) != 20 ] || seq 20000'
+expect_text out 'standard output has more of "1"'
+
 # Each of these lines would be a crash line if a goroutine's trace followed it.
 expect_exit 0 -s in --from 20 --to 20 sh -c '[ $(ulimit -n) != 20 ] || ! yes "panic: x" | head -c 60M >&2'
 expect_line 'Failed honestly: 20'
