@@ -209,3 +209,16 @@ test "a new date on every line doesn't crowd out damage in the last" {
 
   expect sweep.limits(:false_success) == [3]
 }
+
+test "nor do many lines that a later healthy run explains" {
+  rows = List.filled_by(300, row => "row {row}\n").join("")
+  var count = 0
+  sweep = perform(Plan { ..plan, top: :given(3) }, request => {
+    count += 1
+    is_limited = request.limit == 3
+    retried = rows.repeat(if is_limited or count == 30 { 2 } else { 1 })
+    prints("cold\n".repeat(count % 2) + retried + "total\n".repeat(if is_limited { 2 } else { 1 }))
+  })
+
+  expect sweep.limits(:false_success) == [3]
+}
