@@ -222,3 +222,30 @@ test "nor do many lines that a later healthy run explains" {
 
   expect sweep.limits(:false_success) == [3]
 }
+
+type Slip = lost | repeated | reworded
+
+fn Slip.applied_to(self, line: Str) -> Text {
+  match self {
+    :lost => ""
+    :repeated => line.repeat(2)
+    :reworded => line.upper_ascii()
+  }
+}
+
+test "steady damage is confirmed, however many like differences are excused, and whenever" {
+  slip = each(Slip.all)
+  rows = List.filled_by(each(1, 199, 200, 450), row => "row{row}\n")
+  rare_run = each(5, 9, 15, 40)
+  var count = 0
+  sweep = perform(Plan { ..plan, top: :given(3) }, request => {
+    count += 1
+    is_limited = request.limit == 3
+    is_rare = is_limited or count == rare_run
+    body = rows.map(row => if is_rare { slip.applied_to(row) } else { copy row }).join("")
+    total: Text = if is_limited { slip.applied_to("total\n") } else { "total\n" }
+    prints("{body}{total}{"cold\n".repeat(count % 2)}")
+  })
+
+  expect sweep.trials[0].finding(:false_success)?.is_unconfirmed() == false
+}
