@@ -93,7 +93,8 @@ three runs at a limit.
 
 A suspect run is repeated, with a healthy run after each try. Anything that those show to vary is
 excused at every limit. A false success only stands against at least 20 healthy runs, or 100 if
-output varies or the damage comes and goes.
+output varies or the damage comes and goes. Only a run's first 200 differences of a kind are kept, so
+damage can be missed in a run that has that many chance differences ahead of it.
 
 ## What's proved
 

@@ -7,7 +7,12 @@ pub const sightings_to_confirm = 3
 pub const max_attempts = 10
 
 // What's kept of one run. `differences` has those that no healthy run has shown so far.
-pub data Attempt { ending: Ending, message: Text? = none, differences: List<Difference> = [] }
+pub data Attempt {
+  ending: Ending,
+  message: Text? = none,
+  differences: List<Difference> = [],
+  is_abridged: Bool = false,  // Some were dropped, so excusing the rest doesn't clear the run.
+}
 
 const max_kept_per_check = 200
 
@@ -24,6 +29,7 @@ pub fn Attempt.abridge(edit self) {
     kept.push(one)
   }
 
+  if kept.size < @differences.size { @is_abridged = true }
   @differences = kept
 }
 
@@ -105,7 +111,8 @@ pub fn Trial.needs_attempt(self) -> Bool {
 
   latest = @attempts.last() else return true
   if @attempts.size >= max_attempts { return false }
-  may_repeat = @outcome_of(latest) == :worked and not latest.differences.is_empty()
+  may_repeat =
+    @outcome_of(latest) == :worked and (latest.is_abridged or not latest.differences.is_empty())
   may_repeat
     or Outcome.all.any(outcome => outcome.is_flaw and 0 < @times(outcome) < sightings_to_confirm)
 }
