@@ -13,7 +13,7 @@ pub table Check   | conclusive: Bool {
   shortfall       | false  // at least `at` shorter
   block           | true
   line_count      | true
-  line_tally      | false  // how often a line appears, wherever that is
+  line_tally      | false  // how often a line appears; Trial.is_damage says when once is enough
   word_tally      | true   // how often a word appears, wherever that is
   lost_word       | false  // the same, if it's less often
   lost_line       | false

@@ -45,6 +45,7 @@ fn Trial.sightings(self, aspect: Aspect) -> Int {
   @attempts.count(attempt => attempt.differences.any(one => one.aspect == aspect))
 }
 
+// A repeated line is only put down to chance where healthy runs keep repeating lines too.
 fn Trial.is_damage(self, aspect: Aspect) -> Bool {
   aspect.is_conclusive()
     or (aspect.is_line_tally() and not @erratic.has(aspect.subject))
