@@ -1,14 +1,18 @@
 // Runs the command once, and sees that nothing of it is left running.
-import children { Children }
 import exec
+import net
 import system
 import tasks
+import unix { SignalKind }
 import ./outputs { Output }
 import ./procfs
 import ./runs { Ending, Run, Stall, StallCause }
 
 // How long the processes that a command leaves behind get to finish before they're killed.
 const straggler_time = 500ms
+
+// How long a killed process gets to go. A large one, or one that's in a disk call, takes a while.
+const dying_time = 10s
 
 pub data Launch {
   command: exec.Command,
@@ -61,73 +65,122 @@ fn Launch.start(self) -> exec.StartResult {
 // The result has what the command printed, but none of its files.
 pub fn run(launch: Launch) -> Run {
   started_at = Clock.monotonic()
-  var running = Running { set: Children<Int>.new(0) }
-  started = launch.start()
-  _ = running.set.add(key, started, stop: exec.StopOptions { signal: :kill })
+  child = match take launch.start() {
+    :started(child) => child
+    :not_runnable => return not_started("it's neither a program nor a script with a #! line")
+    :failed(:canceled) => fail Aborted.interrupted
+    :failed(cause) => return not_started("{cause}")
+  }
+
+  var running = Running { stdout: Pipe.new(child, :output), stderr: Pipe.new(child, :error), child }
   ending = running.supervise(launch.timeout, launch.max_output_bytes)
-  Run { ending, output: take running.output, elapsed: Clock.monotonic() - started_at }
+  output = Output { stdout: take running.stdout.bytes, stderr: take running.stderr.bytes }
+  Run {
+    ending: if ending is :exited(code) { runs.ending_of_exit(code, output) } else { ending },
+    output,
+    elapsed: Clock.monotonic() - started_at,
+  }
 }
 
-// `set` has a single child, under `key`.
-type Running { set: Children<Int>, output: Output = Output {} }
+fn not_started(reason: Str) -> Run { Run { ending: :not_started(reason) } }
 
-const key = 0
+// One of the child's streams, and all that has come from it.
+type Pipe {
+  conn: net.ConnId,
+  is_open: Bool = true,
+  bytes: List<u8> = [],
+  chunk: List<u8> = [],  // Reading straight into `bytes` is slower, as its memory is new.
+}
+
+const max_read_bytes = 64 << 10
+const max_reads_per_wait = 16
+
+fn Pipe.new(child: exec.Child, stream: exec.Stream) -> Pipe {
+  Pipe { conn: Exec.stream(child, stream) else panic("both streams are pipes") }
+}
+
+// Takes what has arrived, without waiting, and returns whether there was any.
+fn Pipe.read(edit self) -> Bool {
+  if not @is_open { return false }
+  @chunk.clear()
+  @is_open = Net.read_some(@conn, edit @chunk, max_read_bytes) is :ok(_)
+  @bytes.extend(@chunk)
+  not @chunk.is_empty()
+}
+
+// This doesn't use std/children, which kills a child that the terminal has stopped before /proc can
+// be read.
+type Running { child: exec.Child, stdout: Pipe, stderr: Pipe }
+
+fn Running.printed(self) -> Int { @stdout.bytes.size + @stderr.bytes.size }
 
 fn Running.supervise(edit self, timeout: Duration, max_output_bytes: Int) -> Ending {
   deadline = Clock.monotonic() + timeout
   loop {
-    if @listen(deadline - Clock.monotonic()) is some(ended) { return @ending_of(ended.status) }
-    if @output.stdout.size + @output.stderr.size > max_output_bytes {
-      return @stop(:flooded(max_output_bytes))
+    news = @listen(deadline - Clock.monotonic())
+    if news is :exited(_) | :killed(_) { @drain(max_output_bytes) }
+    if @printed() > max_output_bytes { return @stop(:flooded(max_output_bytes)) }
+    match news {
+      :exited(code) => return :exited(code)
+      :killed(signal) => return :killed(signal)
+      :stopped(signal) if SignalKind.of_number(signal) is some(:ttin | :ttou) =>
+        return @stop(:awaited_terminal)
+      else => if Clock.monotonic() >= deadline { return @stop(:timed_out(timeout)) }
     }
-
-    if Clock.monotonic() >= deadline { return @stop(:timed_out(timeout)) }
   }
 }
 
-// Waits for the child to print or to end, and returns its result if it has ended.
-fn Running.listen(edit self, patience: Duration) -> exec.RunResult? {
-  tasks.limit_waits(patience, () => @set.wait())
+// Waits for the child to print, to end or to be stopped by a signal.
+fn Running.listen(edit self, patience: Duration) -> Exec.wait {
+  id = @child.id()
+  var open = List<exec.Awaited>()
+  if @stdout.is_open { open.push(:readable(@stdout.conn)) }
+  if @stderr.is_open { open.push(:readable(@stderr.conn)) }
+  (_, news) =
+    tasks.limit_waits(patience, () => tasks.race(() => await_any(open), () => Exec.wait(id)))
   if tasks.is_canceled() {
-    @set.stop_all()
+    @kill()
     fail Aborted.interrupted
   }
 
-  while @set.next() is some(event) {
-    match event {
-      :output(_, bytes) => @output.stdout.extend(bytes)
-      :error(_, bytes) => @output.stderr.extend(bytes)
-      :exited(_, ended) => return ended
-      :writable(_) => {}
-    }
+  for _ in 0..max_reads_per_wait {
+    if not @read() { break }
   }
 
-  none
+  news
+}
+
+fn Running.read(edit self) -> Bool {
+  had_output = @stdout.read()
+  @stderr.read() or had_output
+}
+
+const poll_time = 10ms
+
+fn await_any(streams: [exec.Awaited]) {
+  if streams.is_empty() {
+    _ = tasks.sleep(forever)
+  } else if Exec.wait_for_any(streams) is :unknown {
+    _ = tasks.sleep(poll_time)
+  }
+}
+
+// Takes what an ended child has left in its pipes.
+fn Running.drain(edit self, max_output_bytes: Int) {
+  while @printed() <= max_output_bytes and @read() {}
 }
 
 // Notes what the child and its descendants have open, kills them, and waits until they're gone.
 fn Running.stop(edit self, cause: StallCause) -> Ending {
-  processes: List<procfs.Snapshot> = match @set.child(key).map(id => Exec.pid(id)) {
-    none | some(0) => []  // It has just ended.
-    some(pid) => procfs.snapshot_run(pid)
-  }
-
-  @set.stop(key)
-  loop {
-    ended = @listen(forever) else continue
-    if ended.stop_result is some(:timed_out) { fail Aborted.unkillable }
-    return :stopped(Stall { cause, processes })
-  }
+  pid = Exec.pid(@child)
+  processes = if pid == 0 { [] } else { procfs.snapshot_run(pid) }  // It may have just ended.
+  @kill()
+  :stopped(Stall { cause, processes })
 }
 
-fn Running.ending_of(self, status: exec.ExitStatus) -> Ending {
-  match status {
-    :exited(code) => runs.ending_of_exit(code, @output)
-    :killed(signal) => :killed(signal)
-    :not_runnable => :not_started("it's neither a program nor a script with a #! line")
-    :failed(cause) => :not_started("{cause}")
-    :needs_terminal => :stopped(Stall { cause: :awaited_terminal })
-    :canceled => fail Aborted.interrupted
-    :timed_out | :too_large => panic("the set of children was given no limits to enforce")
+fn Running.kill(self) {
+  if exec.stop(@child, :kill, 0s) is not :timed_out { return }
+  if tasks.uncanceled(dying_time, () => exec.wait_for_end(@child)) is :timed_out {
+    fail Aborted.unkillable
   }
 }

@@ -5,7 +5,7 @@ import unix { FakeProcess }
 with Exec, Scripts = FakeExec.new(), Net = FakeStreams.new(), Process = FakeProcess.new()
 with Fs, Disk, FileInfo, FileControl = FakeDisk.new()
 
-fn run_script(script: Script, limit: Int? = 7) -> Run {
+fn run_script(script: Script, limit: Int? = 7, max_output_bytes: Int = 10) -> Run {
   Exec.register("job", script)
   command = exec.any_program("job")
   run(Launch {
@@ -14,7 +14,7 @@ fn run_script(script: Script, limit: Int? = 7) -> Run {
     temp_folder: "/tmp",
     limit,
     timeout: 2s,
-    max_output_bytes: 10,
+    max_output_bytes,
   })
 }
 
@@ -48,6 +48,33 @@ test "a run that prints too much is killed at once" {
   made = run_script(Script { steps: [:stdout("123456"), :stderr("123456"), :sleep(1h)] })
   expect made.ending is :stopped(stall) and stall.cause == :flooded(10)
   expect made.elapsed < 1s
+}
+
+test "so is one that prints too much and ends at once, but not one that prints just enough" {
+  expect run_script(Script { steps: [:stdout("12345"), :stderr("12345")] }).ending == :exited(0)
+  made = run_script(Script { steps: [:stdout("12345"), :stderr("123456")] })
+  expect made.ending is :stopped(stall) and stall.cause == :flooded(10)
+}
+
+test "a run that waits for the terminal is killed at once" {
+  Exec.wait.answer_next(:stopped(each(SignalKind.ttin, :ttou).number))
+  made = run_script(Script { steps: [:sleep(1h)] })
+  expect made.ending is :stopped(stall) and stall.cause == :awaited_terminal
+  expect made.elapsed < 1s
+  expect Exec.signals.has(:kill)
+}
+
+test "a run that's only paused may still finish" {
+  Exec.wait.answer_next(:stopped(SignalKind.stop.number))
+  expect run_script(Script { code: 3, steps: [:sleep(1s)] }).ending == :exited(3)
+}
+
+test "a signal, a crash line and a failure to start are each told from an exit" {
+  expect run_script(Script { runnable: false }).ending is :not_started(_)
+  Exec.wait.answer_next(:killed(11))
+  expect run_script(Script {}).ending == :killed(11)
+  crash = Script { code: 1, steps: [:stderr("==8==ERROR: AddressSanitizer: SEGV")] }
+  expect run_script(crash, max_output_bytes: 100).ending == :reported_crash(1)
 }
 
 test "an interruption isn't taken for a hang" {

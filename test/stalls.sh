@@ -35,10 +35,33 @@ for stall in wait 'kill -STOP $$'; do
   expect_no_survivors
 done
 
+# Closing its output doesn't hide a run that hangs, and nor does printing all the while.
+for stall in 'exec >&- 2>&-; wait' 'while sleep 0.05; do echo tick; done'; do
+  expect_exit 1 -s in --from 20 --to 20 --timeout 2s ./job "$stall"
+  expect_line '  at 20: still running after 2s (3 of 3 runs)'
+  expect_no_survivors
+done
+
 for flood in yes 'yes >&2'; do
   expect_exit 1 -s in --from 20 --to 20 --timeout 60s ./job "$flood"
   expect_line '  at 20: still printing after 67,108,864 bytes (3 of 3 runs)'
   expect_text out 'yes (process '
+  expect_no_survivors
+done
+
+# A run that reads from the terminal, or changes its modes, is stopped without waiting for the
+# timeout. `script` gives the tool a terminal.
+for USE in 'read answer <&6' 'stty -echo <&6'; do
+  export USE
+  code=0
+  SHELL=/bin/sh script -qec \
+    '"$PROGRAM" -s in --from 21 --to 20 --timeout 60s ./job "exec 6< /dev/tty; $USE" > out 2> err' \
+    /dev/null < /dev/null || code=$?
+  [ "$code" = 1 ] || fail "$USE: expected exit code 1, but got $code"
+  expect_line 'Worked: 21'
+  expect_line '  at 20: waiting to use the terminal (3 of 3 runs)'
+  expect_line '      6 -> /dev/tty'
+  expect_tidy
   expect_no_survivors
 done
 
