@@ -39,7 +39,11 @@
   SIGBUS, SIGFPE and SIGSEGV. Any other nonzero exit with no crash line is an honest failure,
   whatever files it left.
 - A run that prints more than `--max-output`, on both streams together, is listed as hung.
-- Processes that a command leaves behind get half a second to finish, and are then killed.
+- A run that the terminal stops, for reading it or changing its modes, is listed as hung at once.
+- If a process of a hung run is still alive ten seconds after it was killed, the test ends with no
+  report.
+- Processes that a command leaves behind get half a second to finish, and are then killed. If the
+  command ended by itself, one that can't be killed only gets a line on standard error.
 - A command gets /dev/null as its input, an empty TMPDIR of its own, and no core files.
 - A relative path to the program is looked for from the current folder, and then in the copy.
 - The copy keeps modes, modification times and links that stay inside it. Hard links become separate

@@ -139,7 +139,7 @@ fn Running.listen(edit self, patience: Duration) -> Exec.wait {
   (_, news) =
     tasks.limit_waits(patience, () => tasks.race(() => await_any(open), () => Exec.wait(id)))
   if tasks.is_canceled() {
-    @kill()
+    _ = exec.stop(@child, :kill, 0s)
     fail Aborted.interrupted
   }
 
@@ -171,16 +171,18 @@ fn Running.drain(edit self, max_output_bytes: Int) {
 }
 
 // Notes what the child and its descendants have open, kills them, and waits until they're gone.
-fn Running.stop(edit self, cause: StallCause) -> Ending {
+fn Running.stop(self, cause: StallCause) -> Ending {
   pid = Exec.pid(@child)
   processes = if pid == 0 { [] } else { procfs.snapshot_run(pid) }  // It may have just ended.
-  @kill()
-  :stopped(Stall { cause, processes })
-}
+  _ = exec.stop(@child, :kill, 0s)
 
-fn Running.kill(self) {
-  if exec.stop(@child, :kill, 0s) is not :timed_out { return }
-  if tasks.uncanceled(dying_time, () => exec.wait_for_end(@child)) is :timed_out {
-    fail Aborted.unkillable
+  // The runtime soon gives up on a process that doesn't die, and says that the child has ended.
+  deadline = Clock.monotonic() + dying_time
+  while not Exec.has_ended(@child) or procfs.is_any_alive(processes) {
+    if Clock.monotonic() >= deadline { fail Aborted.unkillable }
+    if tasks.sleep(poll_time) is not :woke { fail Aborted.interrupted }
   }
+
+  if tasks.is_canceled() { fail Aborted.interrupted }
+  :stopped(Stall { cause, processes })
 }

@@ -1,4 +1,5 @@
-import exec { FakeExec, FakeStreams, Script, Scripts }
+import exec { FakeExec, FakeStreams, Script, ScriptStep, Scripts }
+import io
 import system { FakeDisk }
 import unix { FakeProcess }
 
@@ -75,6 +76,42 @@ test "a signal, a crash line and a failure to start are each told from an exit" 
   expect run_script(Script {}).ending == :killed(11)
   crash = Script { code: 1, steps: [:stderr("==8==ERROR: AddressSanitizer: SEGV")] }
   expect run_script(crash, max_output_bytes: 100).ending == :reported_crash(1)
+}
+
+// Puts a process of the run in /proc. The fake's signals don't reach it.
+fn show_process(state: Str) {
+  io.make_folders("/proc/8")
+  io.save("/proc/8/stat", "8 (job) {state} 1 7")
+}
+
+fn run_stuck(script: Script) -> Run {
+  show_process("D")
+  Exec.pid.answer_next(7)
+  run_script(script)
+}
+
+test "a run that can't be killed ends the test, whatever it was stopped for" {
+  first = each(ScriptStep.stdout("too much output"), :sleep(1s))
+  expect run_stuck(Script { steps: [first, :sleep(1h)] }) fails Aborted.unkillable
+}
+
+test "so does one that /proc doesn't show" {
+  for _ in 0..3 { Exec.signal.answer_next(:done) }  // The signals of the kill are all lost.
+  expect run_script(Script { steps: [:sleep(1h)] }) fails Aborted.unkillable
+}
+
+test "a run that's slow to die is waited for" {
+  began = Clock.monotonic()
+  (made, _) = tasks.all(
+    () => run_stuck(Script { steps: [:sleep(1h)] }),
+    () => {
+      _ = tasks.sleep(9s)
+      show_process("Z")
+    },
+  )
+
+  expect made.ending is :stopped(stall) and stall.processes.size == 1
+  expect 9s <= Clock.monotonic() - began < 10s
 }
 
 test "an interruption isn't taken for a hang" {

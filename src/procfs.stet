@@ -17,13 +17,20 @@ pub data Status { pid: Int, name: Text, state: Text, parent: Int, group: Int }
 // Describes the run that was started as the process `leader`.
 pub fn snapshot_run(leader: Int) -> List<Snapshot> {
   pids = numbers_in("/proc") else return []
-  everyone = pids.filter_map(pid => parse_status(try read_if_there("/proc/{pid}/stat")))
+  everyone = pids.filter_map(pid => status_of(pid))
   members(everyone, leader, tester: Process.pid()).map(status => Snapshot {
     status,
     wait_channel: wait_channel_of(status.pid),
     descriptors: descriptors_of(status.pid),
   })
 }
+
+// A dead process that has yet to be reaped can do nothing more, so it doesn't count.
+pub fn is_any_alive(processes: [Snapshot]) -> Bool {
+  processes.any(one => status_of(one.status.pid) is some(now) and now.state is not "Z" | "X")
+}
+
+fn status_of(pid: Int) -> Status? { parse_status(try read_if_there("/proc/{pid}/stat")) }
 
 fn read_if_there(path: Path) -> Text? {
   bytes = io.read(path) catch _ { return none }
