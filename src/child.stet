@@ -28,18 +28,22 @@ pub table Aborted | message: Str {
   unkillable      | "a run couldn't be killed, so no more were started"
 }
 
+spec fn is_limited_to(asked: exec.Start, limit: Int?) -> Bool {
+  match limit {
+    some(files) => asked.limits.any(one => one.resource == :files)
+      and asked.limits.all(
+        one => one.resource != :files or (one.soft == files and one.hard == files)
+      )
+    none => asked.limits.all(one => one.resource != :files)
+  }
+}
+
 fn Launch.start(self) -> exec.StartResult {
   claim before exec.start(_, asked) {
     asked.extra_fds.is_empty() and not asked.passes_inherited_fds and asked.group is :tree(_)
   }
 
-  claim before exec.start(_, asked) {
-    match @limit {
-      some(limit) =>
-        asked.limits.any(one => one.resource == :files and one.soft == limit and one.hard == limit)
-      none => asked.limits.all(one => one.resource != :files)
-    }
-  }
+  claim before exec.start(_, asked) { is_limited_to(asked, @limit) }
 
   // A core file for each crash would be slow to write.
   var limits: List<exec.ResourceLimit> = [exec.ResourceLimit { resource: :core, soft: 0, hard: 0 }]
@@ -64,6 +68,31 @@ fn Launch.start(self) -> exec.StartResult {
 
 // The result has what the command printed, but none of its files.
 pub fn run(launch: Launch) -> Run {
+  claim before Launch.start(started) { started.limit == launch.limit }
+  claim Launch.start.calls.size <= 1
+
+  // A run that started is only left once it has ended by itself, or been stopped and seen to go.
+  claim if succeeds {
+    after Launch.start(_) returned :started(_) {
+      Running.stop returned _ or last Running.listen returned :exited(_) | :killed(_)
+    }
+  }
+
+  // It only counts as a success if it exited with 0, and within the limit on its output.
+  claim if succeeds and result.ending is :exited(0) {
+    last Running.listen returned :exited(0)
+      and result.output.stdout.size + result.output.stderr.size <= launch.max_output_bytes
+  }
+
+  // Death by a signal is never taken for anything harmless, and nor is a failure with a crash line.
+  claim if succeeds and last Running.listen returned :killed(_) {
+    result.ending is :killed(_) | :stopped(_)
+  }
+
+  claim if succeeds and runs.classify(result.ending, false) == :failed_honestly {
+    runs.crash_line(result.output.stderr) is none
+  }
+
   started_at = Clock.monotonic()
   child = match take launch.start() {
     :started(child) => child
@@ -172,6 +201,14 @@ fn Running.drain(edit self, max_output_bytes: Int) {
 
 // Notes what the child and its descendants have open, kills them, and waits until they're gone.
 fn Running.stop(self, cause: StallCause) -> Ending {
+  claim if succeeds {
+    result is :stopped(stall)
+      and exec.stop(_, :kill, _) called
+      and last Exec.has_ended returned true
+      and last procfs.is_any_alive(seen) returned false
+      and seen == stall.processes
+  }
+
   pid = Exec.pid(@child)
   processes = if pid == 0 { [] } else { procfs.snapshot_run(pid) }  // It may have just ended.
   _ = exec.stop(@child, :kill, 0s)

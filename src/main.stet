@@ -45,6 +45,9 @@ claim before child.run(_) inside run_afresh {
   Workspace.refresh returned _ and not child.run called
 }
 
+// Nothing else starts a program. `command_for` only looks for one.
+claim never uses programs except [child.run, command_for]
+
 // This is the usual soft limit, so a command that needs more has to ask for it with --from.
 const highest_searched_limit = 1024
 
@@ -79,6 +82,23 @@ fn command_for(program: Str, arguments: [Text]) -> exec.Command {
 }
 
 fn run_afresh(options: Options, command: exec.Command, space: Workspace, request: Request) -> Run {
+  claim before child.run(launch) {
+    launch.limit == request.limit and launch.timeout == request.timeout
+  }
+
+  // What's returned is that run's, with the files that it left if it claimed success.
+  claim if succeeds {
+    last child.run returned made
+      and result.ending == made.ending
+      and result.output.stdout == made.output.stdout
+      and result.output.stderr == made.output.stderr
+  }
+
+  claim before Workspace.entries(_, _) { child.run returned _ }
+  claim if succeeds and result.ending is :exited(0) {
+    last Workspace.entries returned entries and identical(result.output.entries, entries)
+  }
+
   if options.verbose {
     if request.limit is some(limit) { Log.line("limit {limit}") } else { Log.line("healthy run") }
   }

@@ -80,7 +80,7 @@ pub fn ending_of_exit(code: Int, output: Output) -> Ending {
 // AddressSanitizer, Rust and Go catch a crash, report it and exit with an ordinary code. This
 // returns the first line that announces such a report. Any program may use Go's words for an
 // ordinary error, so they only count if a goroutine's trace follows.
-fn crash_line(stderr: [u8]) -> [u8]? {
+pub fn crash_line(stderr: [u8]) -> [u8]? {
   var first: [u8]? = none, go_line: [u8]? = none
   for line in stderr.split('\n') {
     if go_line is not none and line.starts_with("goroutine ") { return go_line }
