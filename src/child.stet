@@ -90,7 +90,7 @@ pub fn run(launch: Launch) -> Run {
   }
 
   claim if succeeds and runs.classify(result.ending, false) == :failed_honestly {
-    runs.crash_line(result.output.stderr) is none
+    not runs.has_crash_line(result.output.stderr)
   }
 
   started_at = Clock.monotonic()

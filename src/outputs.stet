@@ -32,6 +32,10 @@ pub data Difference { aspect: Aspect, detail: Text, is_harmless: Bool = false }
 // Whether one run that differs in this is enough to show damage.
 pub fn Aspect.is_conclusive(self) -> Bool {
   claim if @property is :presence | :name | :kind | :contents(:bytes, _) { result }
+  claim if @property is :mode | :extra_entries { result }
+  claim if @property is :contents(:emptied | :length | :block | :line_count | :word_tally, _) {
+    result
+  }
 
   if @property is :contents(check, _) { check.conclusive } else { true }
 }

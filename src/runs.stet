@@ -26,7 +26,19 @@ pub table Outcome | title: Str                | is_flaw: Bool {
   false_success   | "Falsely claimed success" | true
 }
 
+// The endings that go with each outcome, in the README's terms.
+pub spec fn fits(ending: Ending, outcome: Outcome) -> Bool {
+  match outcome {
+    :worked | :false_success => ending is :exited(0)
+    :never_started => ending is :not_started(_)
+    :failed_honestly => ending is :exited(code) and code is not 0 | 132..=136 | 139
+    :crashed => ending is :killed(_) | :reported_crash(_) | :exited(132..=136 | 139)
+    :hung => ending is :stopped(_)
+  }
+}
+
 pub fn classify(ending: Ending, is_damaged: Bool) -> Outcome {
+  claim fits(ending, result)
   claim (result == :worked) == (ending is :exited(0) and not is_damaged)
   claim (result == :false_success) == (ending is :exited(0) and is_damaged)
   claim (result == :hung) == (ending is :stopped(_))
@@ -57,10 +69,10 @@ pub table relayed_crash(exit_code: Int) -> SignalKind? {
 pub fn ending_of_exit(code: Int, output: Output) -> Ending {
   claim if code == 0 { result is :exited(0) } else { result is not :exited(0) }
 
-  // A failure is never called honest if a crash line was found.
-  claim if crash_line(output.stderr) is not none { classify(result, false) != :failed_honestly }
+  // A failure is never called honest if it has a crash line.
+  claim if has_crash_line(output.stderr) { classify(result, false) != :failed_honestly }
   claim if result is :reported_crash(reported) {
-    reported == code and code != 0 and crash_line(output.stderr) is not none
+    reported == code and code != 0 and has_crash_line(output.stderr)
   }
 
   (first_line, _) = output.stderr.cut('\n')
@@ -77,12 +89,62 @@ pub fn ending_of_exit(code: Int, output: Output) -> Ending {
   :exited(code)
 }
 
+spec fn is_crash_by_itself(line: [u8]) -> Bool {
+  line.contains("ERROR: AddressSanitizer:")
+    or (line.starts_with("thread '") and line.contains("panicked at"))
+}
+
+spec fn has_go_words(line: [u8]) -> Bool {
+  line.starts_with("panic: ") or line.starts_with("fatal error: ")
+}
+
+// The README's three kinds of crash line.
+pub spec fn has_crash_line(stderr: [u8]) -> Bool {
+  lines = stderr.parts('\n')
+  any at in 0..lines.size {
+    is_crash_by_itself(lines[at])
+      or (lines[at].starts_with("goroutine ")
+        and any earlier in 0..at { has_go_words(lines[earlier]) })
+  }
+}
+
 // AddressSanitizer, Rust and Go catch a crash, report it and exit with an ordinary code. This
 // returns the first line that announces such a report. Any program may use Go's words for an
 // ordinary error, so they only count if a goroutine's trace follows.
-pub fn crash_line(stderr: [u8]) -> [u8]? {
+fn crash_line(stderr: [u8]) -> [u8]? {
+  claim (result is not none) == has_crash_line(stderr)
+
   var first: [u8]? = none, go_line: [u8]? = none
+  spec lines = stderr.parts('\n')
+  spec var done = 0
   for line in stderr.split('\n') {
+    invariant 0 <= done <= lines.size and _rest.remaining() == lines[done..]
+    invariant if first is not none {
+      any at in 0..done { is_crash_by_itself(lines[at]) }
+    }
+
+    invariant if go_line is not none {
+      any at in 0..done { has_go_words(lines[at]) }
+    }
+
+    invariant if first is none {
+      every at in 0..done { not is_crash_by_itself(lines[at]) }
+    }
+
+    invariant if first is none and go_line is none {
+      every at in 0..done { not has_go_words(lines[at]) }
+    }
+
+    invariant if first is none {
+      every at in 0..done {
+        if lines[at].starts_with("goroutine ") {
+          every earlier in 0..at { not has_go_words(lines[earlier]) }
+        }
+      }
+    }
+
+    prove line == lines[done]
+    spec done += 1
     if go_line is not none and line.starts_with("goroutine ") { return go_line }
     if first is not none { continue }
     is_rust = line.starts_with("thread '") and line.contains("panicked at")

@@ -67,7 +67,20 @@ pub fn perform<E>(plan: Plan, run: fn(Request) -> Run fails E) -> Sweep {
 }
 
 pub fn Sweep.findings(self) -> List<Finding> {
-  @trials.flat_map(trial => Outcome.all.filter_map(outcome => trial.finding(outcome)))
+  claim every found in result { @trials.any(trial => trial.bears_out(found)) }
+  claim every trial in @trials {
+    every outcome: Outcome {
+      if trial.belongs_under(outcome) {
+        result.any(found => found.limit == trial.limit and found.outcome == outcome)
+      }
+    }
+  }
+
+  claim every trial in @trials {
+    trial.attempts.is_empty() or result.any(found => found.limit == trial.limit)
+  }
+
+  @trials.flat_map(trial => trial.findings())
 }
 
 pub fn Sweep.timeout(self) -> Duration {

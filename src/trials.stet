@@ -16,10 +16,49 @@ pub data Attempt {
 
 const max_kept_per_check = 200
 
+spec fn is_from(one: Difference, subject: Subject, check: Check) -> Bool {
+  one.aspect.subject == subject and one.aspect.property is :contents(its, _) and its == check
+}
+
+// Whether two differences come from the same check of the same stream or file.
+pub spec fn are_alike(one: Difference, other: Difference) -> Bool {
+  other.aspect.property is :contents(check, _) and is_from(one, other.aspect.subject, check)
+}
+
+// The differences that have fewer than 200 like them ahead of them.
+pub spec fn first_of_each_kind(all: [Difference]) -> [Difference] {
+  claim every one in result { all.has(one) }
+  claim every one in all {
+    result.has(one) or result.count(other => are_alike(other, one)) >= 200
+  }
+
+  last = all.last() else return []
+  before = first_of_each_kind(all[..all.size - 1])
+  if before.count(one => are_alike(one, last)) < 200 { before + [last] } else { before }
+}
+
 // A million missing lines say no more than the first few hundred do, and take far more memory.
 pub fn Attempt.abridge(edit self) {
+  claim @ending == old @ending and @message == old @message
+  claim @differences == first_of_each_kind(old @differences)
+  claim @is_abridged == (old @is_abridged or @differences != old @differences)
+
+  // No kind of damage to any stream or file is lost.
+  claim every one in old @differences {
+    @differences.has(one) or @differences.count(other => are_alike(other, one)) >= 200
+  }
+
   var counts = Map<(Subject, Check), Int>(), kept = List<Difference>()
-  for one in @differences {
+  for at, one in @differences {
+    invariant kept == first_of_each_kind(@differences[..at])
+    invariant kept.size <= at and (kept.size < at or kept == @differences[..at])
+    invariant every subject: Subject {
+      every check: Check {
+        (counts.get((subject, check)) else 0) == kept.count(other => is_from(other, subject, check))
+          and (counts.get((subject, check)) else 0) <= 200
+      }
+    }
+
     if one.aspect.property is :contents(check, _) {
       edit count = counts.get_or_insert((one.aspect.subject, check), 0)
       if count == max_kept_per_check { continue }
@@ -39,7 +78,48 @@ pub data Trial { limit: Int, attempts: List<Attempt> = [], erratic: Set<Subject>
 // An outcome that `times` of a limit's runs had. The differences in `example` are all damage.
 pub data Finding { limit: Int, outcome: Outcome, times: Int, out_of: Int, example: Attempt }
 
-pub fn Finding.is_unconfirmed(self) -> Bool { @outcome.is_flaw and @times < sightings_to_confirm }
+pub fn Finding.is_unconfirmed(self) -> Bool {
+  claim result == (@outcome is :crashed | :hung | :false_success and @times < 3)
+
+  @outcome.is_flaw and @times < sightings_to_confirm
+}
+
+// Whether a run's output counts as damaged, given the limit's other runs.
+pub spec fn Trial.is_damaged(self, attempt: Attempt) -> Bool {
+  attempt.differences.any(
+    one => one.aspect.is_conclusive()
+      or (one.aspect.property is :contents(:line_tally, _) and not @erratic.has(one.aspect.subject))
+      or @attempts.count(other => other.differences.any(seen => seen.aspect == one.aspect)) >= 3
+  )
+}
+
+pub spec fn Trial.had(self, attempt: Attempt, outcome: Outcome) -> Bool {
+  runs.fits(attempt.ending, outcome)
+    and (attempt.ending is not :exited(0) or @is_damaged(attempt) == (outcome == :false_success))
+}
+
+pub spec fn Trial.has_flaw(self) -> Bool {
+  @attempts.any(one => @had(one, :crashed) or @had(one, :hung) or @had(one, :false_success))
+}
+
+// A limit belongs under each flaw that it showed, or else under each harmless outcome.
+pub spec fn Trial.belongs_under(self, outcome: Outcome) -> Bool {
+  @attempts.any(attempt => @had(attempt, outcome))
+    and (outcome is :crashed | :hung | :false_success or not @has_flaw())
+}
+
+// Whether all that a finding says is true of this limit's runs.
+pub spec fn Trial.bears_out(self, found: Finding) -> Bool {
+  found.limit == @limit
+    and @belongs_under(found.outcome)
+    and found.times == @attempts.count(attempt => @had(attempt, found.outcome))
+    and found.out_of == @attempts.size
+    and @attempts.any(
+      attempt => @had(attempt, found.outcome)
+        and found.example.ending == attempt.ending
+        and found.example.differences.all(one => attempt.differences.has(one))
+    )
+}
 
 fn Trial.sightings(self, aspect: Aspect) -> Int {
   @attempts.count(attempt => attempt.differences.any(one => one.aspect == aspect))
@@ -53,10 +133,14 @@ fn Trial.is_damage(self, aspect: Aspect) -> Bool {
 }
 
 fn Trial.outcome_of(self, attempt: Attempt) -> Outcome {
+  claim every outcome: Outcome { (result == outcome) == @had(attempt, outcome) }
+
   runs.classify(attempt.ending, attempt.differences.any(one => @is_damage(one.aspect)))
 }
 
 pub fn Trial.times(self, outcome: Outcome) -> Int {
+  claim result == @attempts.count(attempt => @had(attempt, outcome))
+
   @attempts.count(attempt => @outcome_of(attempt) == outcome)
 }
 
@@ -64,6 +148,17 @@ pub fn Trial.times(self, outcome: Outcome) -> Int {
 // it from being listed as harmless.
 pub fn Trial.finding(self, outcome: Outcome) -> Finding? {
   claim if result is some(found) { found.limit == @limit and found.outcome == outcome }
+  claim (result is not none) == @belongs_under(outcome)
+  claim if result is some(found) { @bears_out(found) }
+
+  // A single run that hung, or died of a signal, is listed, and the limit never as harmless.
+  claim if @attempts.any(attempt => attempt.ending is :stopped(_)) {
+    (outcome != :hung or result is not none) and (outcome.is_flaw or result is none)
+  }
+
+  claim if @attempts.any(attempt => attempt.ending is :killed(_)) {
+    (outcome != :crashed or result is not none) and (outcome.is_flaw or result is none)
+  }
 
   // A single success with damaged output is reported, and the limit is never said to have worked.
   claim every attempt in @attempts {
@@ -100,6 +195,18 @@ pub fn Trial.finding(self, outcome: Outcome) -> Finding? {
   Finding { limit: @limit, outcome, times: @times(outcome), out_of: @attempts.size, example }
 }
 
+pub fn Trial.findings(self) -> List<Finding> {
+  claim every found in result { @bears_out(found) }
+  claim every outcome: Outcome {
+    if @belongs_under(outcome) { result.any(found => found.outcome == outcome) }
+  }
+
+  // A limit that was tried is never left out.
+  claim if not @attempts.is_empty() { not result.is_empty() }
+
+  Outcome.all.filter_map(outcome => @finding(outcome))
+}
+
 // Whether the latest run had a flaw, or a difference that may turn out to be one.
 pub fn Trial.is_suspect(self) -> Bool {
   latest = @attempts.last() else return false
@@ -109,6 +216,16 @@ pub fn Trial.is_suspect(self) -> Bool {
 pub fn Trial.needs_attempt(self) -> Bool {
   claim if @attempts.is_empty() { result }
   claim if result { @attempts.size < max_attempts }
+
+  // A flaw is only left unconfirmed after ten runs.
+  claim every outcome: Outcome {
+    if outcome.is_flaw and 0 < @times(outcome) < 3 and @attempts.size < 10 { result }
+  }
+
+  // Nor does a limit pass before then on a run with a difference, even one that has been dropped.
+  claim if @attempts.last() is some(last) and @had(last, :worked) and @attempts.size < 10 {
+    result or (last.differences.is_empty() and not last.is_abridged)
+  }
 
   latest = @attempts.last() else return true
   if @attempts.size >= max_attempts { return false }
@@ -130,6 +247,14 @@ pub fn Trial.excuse(edit self, varying: Set<Aspect>) {
     every one in attempt.differences {
       varying.has(one.aspect) or @attempts[at].differences.has(one)
     }
+  }
+
+  // And nothing else changes.
+  claim @limit == old @limit and identical(@erratic, old @erratic)
+  claim every at, attempt in old @attempts {
+    @attempts[at].ending == attempt.ending
+      and @attempts[at].is_abridged == attempt.is_abridged
+      and @attempts[at].differences.all(one => attempt.differences.has(one))
   }
 
   for edit attempt in @attempts {
