@@ -25,8 +25,10 @@
 - Standard error may gain text, but may not lose words that every healthy run printed.
 - A file that's left over is damage.
 - A repeated line is only named if there's nothing else to show for its stream or file, and it's the
-  one that came first in the first healthy run. A last line is counted with or without its break.
-  Repeats are looked for in standard output even if that isn't text.
+  one that came first in the first healthy run. Repeats are looked for in standard output even if
+  that isn't text.
+- A last line is counted with or without its break. Gaining or losing that break is damage, unless
+  healthy runs do so too.
 - A limit with a flaw is rerun until that has been seen three times, or for ten runs in all. It's
   listed under each flaw that it showed, and then under no harmless outcome.
 - Only the first 200 differences of a kind are kept for each stream or file of a run. If later

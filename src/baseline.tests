@@ -138,6 +138,34 @@ test "just the steady lines are named as repeated, in order" (
   expect named == repeated_lines(healthy, found).map(line => line.quoted)
 }
 
+test "three runs that lose a line are damaged, whatever else varies" (
+  healthy: [Page; 3],
+  found: Page,
+  is_file: Bool,
+) {
+  is_lost = Line.all.any(line => {
+    first = healthy[0].count(line)
+    healthy.all(page => page.count(line) >= first) and found.count(line) < first
+  })
+
+  if is_lost {
+    var trial = trial_of(healthy, found, is_file)
+    trial.attempts = List.filled(3, trial.attempts[0])
+    expect trial.finding(:false_success)?.times == 3
+  }
+}
+
+test "a line is missed even if a healthy run had it last, with no break" {
+  expect not accepts(["a\n", "a"], "a a\n")
+  healthy = ["pass a\npass b", "pass b\npass a", "retry a\npass a\nlast pass\npass b"]
+  expect not accepts(healthy, "pass b\nretry a\nlast pass")
+}
+
+test "and so is the last break itself, wherever lines come and go" {
+  expect not accepts(["tick\nend\n", "tick\ntick\nend\n"], "tick\ntick\nend")
+  expect not accepts(["tick\nend", "tick\ntick\nend"], "tick\ntick\nend\n")
+}
+
 test "a last line is the same line with or without its break" {
   expect not accepts(["a\nb", "cold\na\nb"], "a\nb\nb")
   expect not accepts(["a\nb\n", "cold\na\nb\n"], "a\nb\na")

@@ -17,6 +17,7 @@ pub table Check   | conclusive: Bool {
   word_tally      | true   // how often a word appears, wherever that is
   lost_word       | false  // the same, if it's less often
   lost_line       | false
+  last_break      | false  // whether the text ends with a line break
   word_in_place   | false
   number_in_place | false  // a word with digits has become one with none
 }
@@ -97,7 +98,13 @@ fn text_changes(expected: [u8], found: [u8]) -> List<Change> {
   // These still work where lines come and go, or change their order.
   expected_words = words(expected)
   found_words = words(found)
-  all.append(lost_lines(expected_lines, found_lines))
+  all.append(lost_lines(without_breaks(expected_lines), without_breaks(found_lines)))
+  has_last_break = found.ends_with("\n")
+  if has_last_break != expected.ends_with("\n") {
+    detail = "{if has_last_break { "ends" } else { "doesn't end" }} with a line break"
+    all.push(Change { check: :last_break, detail })
+  }
+
   all.append(tally_changes(expected_words, found_words))
   all.append(length_changes(expected_words.size, found_words.size, "word"))
   all
@@ -117,14 +124,16 @@ pub fn line_tallies(expected: [u8], found: [u8]) -> List<Change> {
   miscounts(lines, bare_lines(found)).map(one => Change {
     check: :line_tally,
     at: one.at,
-    detail: if one.is_loss { "" } else { "has more of {quoted(concat([lines[one.at], "\n"]))}" },
+    detail: if one.is_loss { "" } else { "has more of {quoted_line(lines[one.at])}" },
     is_harmless: one.is_loss,
   })
 }
 
+fn bare_lines(text: [u8]) -> List<[u8]> { without_breaks(text.split_inclusive('\n')) }
+
 // The line breaks are dropped, so that a last line without one is counted along with its copies.
-fn bare_lines(text: [u8]) -> List<[u8]> {
-  text.split_inclusive('\n').map(line => line.strip_suffix("\n") else line)
+fn without_breaks(lines: [[u8]]) -> List<[u8]> {
+  lines.map(line => line.strip_suffix("\n") else line)
 }
 
 // Compares each word with the one at the same place in the same line.
@@ -157,7 +166,7 @@ fn lost_lines(expected: [[u8]], found: [[u8]]) -> List<Change> {
   miscounts(expected, found).filter(one => one.is_loss).map(one => Change {
     check: :lost_line,
     at: one.at,
-    detail: "lacks {quoted(expected[one.at])}",
+    detail: "lacks {quoted_line(expected[one.at])}",
   })
 }
 
@@ -225,7 +234,10 @@ const max_quoted_bytes = 60
 fn quoted(piece: [u8]) -> Text {
   if piece.is_empty() { return "nothing" }
   if piece == "\n".bytes { return "a line break" }
-  text = piece.strip_suffix("\n") else piece
-  shown = text.first_items(max_quoted_bytes).trim_partial_char().utf8_lossy()
-  if text.size > max_quoted_bytes { "\"{shown}...\"" } else { "\"{shown}\"" }
+  shown = piece.first_items(max_quoted_bytes).trim_partial_char().utf8_lossy()
+  if piece.size > max_quoted_bytes { "\"{shown}...\"" } else { "\"{shown}\"" }
+}
+
+fn quoted_line(line: [u8]) -> Text {
+  quoted(if line.is_empty() { "\n".bytes } else { line })
 }
