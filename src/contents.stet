@@ -45,6 +45,8 @@ pub spec fn may_fail(expected: [u8], found: [u8], check: Check, at: Int) -> Bool
 pub spec fn must_fail(expected: [u8], found: [u8], check: Check, at: Int) -> Bool {
   opaque
 
+  claim if result { found != expected }
+
   lines = lines_of(expected)
   all_words = words_of(expected)
   match check {
@@ -225,6 +227,7 @@ fn text_changes(expected: [u8], found: [u8]) -> List<Change> {
 
 // Like `changes`, for a stream that may gain text.
 pub fn word_changes(expected: [u8], found: [u8]) -> List<Change> {
+  claim if expected == found { result.is_empty() }
   claim every change in result { may_fail(expected, found, change.check, change.at) }
   claim every at: Int {
     if must_fail(expected, found, :word_tally, at) { has_damage(result, :word_tally, at) }
@@ -237,6 +240,7 @@ pub fn word_changes(expected: [u8], found: [u8]) -> List<Change> {
 // Finds the lines that appear more often. One that appears less often is only noted as varying,
 // since a new timestamp does that too, and `changes` tells whether it's damage.
 pub fn line_tallies(expected: [u8], found: [u8]) -> List<Change> {
+  claim if expected == found { result.is_empty() }
   claim every change in result {
     change.is_harmless == (surplus(lines_of(expected), lines_of(found), change.at) < 0)
   }

@@ -68,21 +68,118 @@ spec fn covers(all: [Difference], path: Text, expected: Entry, found: Output) ->
   }
 }
 
+// What a stream or a file holds, or none if there's no file by that name.
+pub spec fn Output.bytes_of(self, subject: Subject) -> [u8]? {
+  match subject {
+    :stdout => @stdout[..]
+    :stderr => @stderr[..]
+    :entry(path) if @entries.get(path) is some(entry) and entry.kind == :file => entry.bytes[..]
+    else => none
+  }
+}
+
+// False if both outputs have this stream or file, and agree in all that this aspect looks at.
+pub spec fn may_differ(expected: Output, found: Output, aspect: Aspect) -> Bool {
+  :contents(check, at) = aspect.property else return true
+  wanted = expected.bytes_of(aspect.subject) else return true
+  got = found.bytes_of(aspect.subject) else return true
+  got != wanted and contents.may_fail(wanted, got, check, at)
+}
+
+// Whether `found` has damage that this aspect is sure to show.
+pub spec fn is_damaged_in(expected: Output, found: Output, aspect: Aspect) -> Bool {
+  opaque
+
+  claim if result { expected.bytes_of(aspect.subject) is not none }
+
+  :contents(check, at) = aspect.property else return false
+  wanted = expected.bytes_of(aspect.subject) else return false
+  got = found.bytes_of(aspect.subject) else return false
+  is_checked(aspect.subject, wanted, check) and contents.must_fail(wanted, got, check, at)
+}
+
+spec fn is_checked(subject: Subject, expected: [u8], check: Check) -> Bool {
+  if subject == :stderr { return check == :word_tally }
+  if check == :line_tally {
+    return subject == :stdout or contents.reads_as_text(expected)
+  }
+
+  contents.applies_to(expected, check)
+}
+
 pub fn differences(expected: Output, found: Output) -> List<Difference> {
   claim if found.stdout != expected.stdout { reports(result, :stdout, :contents(:bytes, 0)) }
   claim every path, entry in expected.entries { covers(result, path, entry, found) }
+  claim every one in result { may_differ(expected, found, one.aspect) }
+  claim every aspect: Aspect {
+    if is_damaged_in(expected, found, aspect) { reports(result, aspect.subject, aspect.property) }
+  }
 
-  var all = about(:stdout, contents.changes(expected.stdout, found.stdout))
-  all.append(about(:stdout, contents.line_tallies(expected.stdout, found.stdout)))
-  all.append(about(:stderr, contents.word_changes(expected.stderr, found.stderr)))
-
+  var all = stream_differences(expected, found)
   renames = match_renames(expected.entries, found.entries)
-  for path, entry in expected.entries { all.append(entry_differences(path, entry, found, renames)) }
+  for path, entry in expected.entries {
+    invariant every aspect: Aspect {
+      if is_damaged_in(expected, found, aspect)
+          and not (aspect.subject is :entry(left) and _rest.has(left)) {
+        reports(all, aspect.subject, aspect.property)
+      }
+    }
+
+    more = entry_differences(path, entry, found, renames)
+    prove every aspect: Aspect {
+      if aspect.subject == :entry(path) and is_damaged_in(expected, found, aspect) {
+        reports(more, aspect.subject, aspect.property)
+      }
+    }
+
+    all.append(more)
+  }
+
   if renames.unmatched.first() is some(path) {
     all.push(difference(:folder, :extra_entries, "has {path} left over"))
   }
 
   all
+}
+
+fn stream_differences(expected: Output, found: Output) -> List<Difference> {
+  claim if found.stdout != expected.stdout { reports(result, :stdout, :contents(:bytes, 0)) }
+  claim every one in result { may_differ(expected, found, one.aspect) }
+  claim every aspect: Aspect {
+    if aspect.subject is :stdout | :stderr and is_damaged_in(expected, found, aspect) {
+      reports(result, aspect.subject, aspect.property)
+    }
+  }
+
+  var all = about(:stdout, contents.changes(expected.stdout, found.stdout))
+  all.append(about(:stdout, contents.line_tallies(expected.stdout, found.stdout)))
+  all.append(about(:stderr, contents.word_changes(expected.stderr, found.stderr)))
+  all
+}
+
+// Whether `all` has the damage to an entry's contents, and no check that its contents pass.
+spec fn is_comparison(all: [Difference], subject: Subject, expected: Entry, found: Entry) -> Bool {
+  is_sound(all, subject, expected.bytes, found.bytes)
+    and (found.kind != expected.kind or is_complete(all, subject, expected.bytes, found.bytes))
+}
+
+spec fn is_complete(all: [Difference], subject: Subject, expected: [u8], found: [u8]) -> Bool {
+  every check: Check {
+    every at: Int {
+      if is_checked(subject, expected, check) and contents.must_fail(expected, found, check, at) {
+        reports(all, subject, :contents(check, at))
+      }
+    }
+  }
+}
+
+spec fn is_sound(all: [Difference], subject: Subject, expected: [u8], found: [u8]) -> Bool {
+  every one in all {
+    one.aspect.subject == subject
+      and if one.aspect.property is :contents(check, at) {
+        found != expected and contents.may_fail(expected, found, check, at)
+      }
+  }
 }
 
 fn entry_differences(
@@ -92,6 +189,10 @@ fn entry_differences(
   renames: Renames,
 ) -> List<Difference> {
   claim covers(result, path, expected, found)
+  claim every one in result { one.aspect.subject == :entry(path) }
+  claim if found.entries.get(path) is some(other) {
+    is_comparison(result, :entry(path), expected, other)
+  }
 
   subject = Subject.entry(path)
   if found.entries.get(path) is some(other) { return compare_entries(subject, expected, other) }
@@ -105,6 +206,8 @@ fn entry_differences(
 }
 
 fn compare_entries(subject: Subject, expected: Entry, found: Entry) -> List<Difference> {
+  claim every one in result { one.aspect.subject == subject }
+  claim if subject is :entry(_) { is_comparison(result, subject, expected, found) }
   claim if found.kind != expected.kind { reports(result, subject, :kind) }
   claim if found.kind == expected.kind and found.bytes != expected.bytes {
     reports(result, subject, :contents(:bytes, 0))
@@ -129,6 +232,11 @@ fn compare_entries(subject: Subject, expected: Entry, found: Entry) -> List<Diff
 }
 
 fn about(subject: Subject, changes: [Change]) -> List<Difference> {
+  claim every one in result {
+    one.aspect.subject == subject
+      and changes.any(change => one.aspect.property == :contents(change.check, change.at))
+  }
+
   claim every change in changes {
     change.is_harmless or reports(result, subject, :contents(change.check, change.at))
   }
