@@ -1,19 +1,27 @@
 // What good output looks like: the first healthy run's output, less every aspect in which another
 // healthy run has differed from it.
+import ./contents { copies, lines_of, words_of }
 import ./outputs { Aspect, Difference, Output, Subject, differences }
 
 pub type Baseline {
   pub readonly reference: Output,
   pub readonly varying: Set<Aspect>,
   surprises: Map<Subject, Int>,  // how many healthy runs repeated a line that had been steady
+  pub readonly others: ProofOnly<List<Output>>,  // the healthy outputs after the first
 }
+  // Nothing is excused that all healthy runs agree in.
+  claim every aspect in @varying {
+    @others.any(other => outputs.may_differ(@reference, other, aspect))
+  }
+  claim every subject: Subject { 0 <= (@surprises.get(subject) else 0) <= @others.size }
 
 const surprises_to_be_erratic = 3
 
 pub fn Baseline.new(take reference: Output) -> Baseline {
-  claim result.varying.size == 0
+  claim result.varying.size == 0 and result.others.is_empty()
+  claim identical(result.reference, old reference)
 
-  Baseline { reference, varying: Set(), surprises: Map() }
+  Baseline { reference, varying: Set(), surprises: Map(), others: proof_only([]) }
 }
 
 pub fn Baseline.learn(edit self, healthy: Output) {
@@ -27,31 +35,221 @@ pub fn Baseline.learn(edit self, healthy: Output) {
         or differences(@reference, healthy).any(one => one.aspect == aspect))
   }
 
+  claim identical(@others, old @others + [healthy])
+
+  // A run is one surprise to a stream or file, and only if it repeats a line that hadn't varied.
+  claim every subject: Subject {
+    before = (old self).surprises_in(subject)
+    is_surprise = differences(@reference, healthy)
+      .any(one => one.aspect.subject == subject and is_new_repeat(one, old @varying))
+    @surprises_in(subject) == min(before + Int(is_surprise), Int.max_value())
+  }
+
+  // So callers can tell by the size that nothing was learned.
+  claim if @varying.size == old @varying.size {
+    every aspect in @varying { (old @varying).has(aspect) }
+  }
+
+  found = differences(@reference, healthy)
   var surprising = Set<Subject>()
-  for one in differences(@reference, healthy) {
-    is_new = @varying.add(one.aspect)
-    if is_new and one.aspect.is_line_tally() and not one.is_harmless {
+  for at, one in found {
+    invariant every subject: Subject {
+      surprising.has(subject)
+        == found[..at].any(done => done.aspect.subject == subject and is_new_repeat(done, @varying))
+    }
+
+    if one.aspect.is_line_tally() and not one.is_harmless and not @varying.has(one.aspect) {
       surprising.add(one.aspect.subject)
     }
   }
 
-  for subject in surprising { @surprises.increment(subject) }
+  add_aspects(edit @varying, found)
+  count_each(edit @surprises, surprising)
+  @others = proof_only(@others + [healthy])
 }
+
+fn add_aspects(edit aspects: Set<Aspect>, found: [Difference]) {
+  claim every aspect: Aspect {
+    aspects.has(aspect) == ((old aspects).has(aspect) or found.any(one => one.aspect == aspect))
+  }
+
+  claim if aspects.size == old aspects.size { found.all(one => (old aspects).has(one.aspect)) }
+
+  for at, one in found {
+    invariant every aspect: Aspect {
+      aspects.has(aspect)
+        == ((old aspects).has(aspect) or found[..at].any(done => done.aspect == aspect))
+    }
+
+    invariant aspects.size >= old aspects.size
+    invariant if aspects.size == old aspects.size {
+      found[..at].all(done => (old aspects).has(done.aspect))
+    }
+
+    aspects.add(one.aspect)
+  }
+}
+
+fn count_each(edit counts: Map<Subject, Int>, subjects: Set<Subject>) {
+  claim every subject: Subject {
+    (counts.get(subject) else 0)
+      == min(((old counts).get(subject) else 0) + Int(subjects.has(subject)), Int.max_value())
+  }
+
+  for subject in subjects {
+    invariant every other: Subject {
+      (counts.get(other) else 0) == min(
+        ((old counts).get(other) else 0) + Int(subjects.has(other) and not _rest.has(other)),
+        Int.max_value(),
+      )
+    }
+
+    counts.increment(subject)
+  }
+}
+
+spec fn is_new_repeat(one: Difference, varying: Set<Aspect>) -> Bool {
+  one.aspect.property is :contents(:line_tally, _)
+    and not one.is_harmless
+    and not varying.has(one.aspect)
+}
+
+pub spec fn Baseline.surprises_in(self, subject: Subject) -> Int { @surprises.get(subject) else 0 }
 
 // Returns the streams and files in which healthy runs keep repeating one line after another, as
 // happens if a process ID is printed above a long list of numbers.
 pub fn Baseline.erratic(self) -> Set<Subject> {
+  claim every subject: Subject { result.has(subject) == (@surprises_in(subject) >= 3) }
+
   Set.of(@surprises.keys().filter(subject => @surprises[subject] >= surprises_to_be_erratic))
+}
+
+pub spec fn Baseline.is_steady(self, aspect: Aspect) -> Bool {
+  @others.all(other => not outputs.may_differ(@reference, other, aspect))
 }
 
 // Returns the ways in which `output` differs from the reference and no healthy run has.
 pub fn Baseline.unexplained(self, output: Output) -> List<Difference> {
-  claim every one in result { not @varying.has(one.aspect) }
+  claim every one in result { not @varying.has(one.aspect) and not one.is_harmless }
+  claim every one in result { differences(@reference, output).has(one) }
   claim every one in differences(@reference, output) {
     one.is_harmless or @varying.has(one.aspect) or result.has(one)
+  }
+
+  // Damage to a steady part is reported, whatever varies around it.
+  claim every aspect: Aspect {
+    if outputs.is_damaged_in(@reference, output, aspect) and @is_steady(aspect) {
+      result.any(one => one.aspect == aspect)
+    }
   }
 
   var found = differences(@reference, output)
   found.retain(one => not one.is_harmless and not @varying.has(one.aspect))
   found
+}
+
+// The rules below say what that means for a user, without naming a position or an aspect.
+
+spec fn Baseline.always_has_line(self, subject: Subject, line: [u8], count: Int) -> Bool {
+  ([@reference] + @others).all(
+    healthy => healthy.bytes_of(subject) is some(text) and copies(lines_of(text), line) == count
+  )
+}
+
+spec fn Baseline.always_has_word(self, subject: Subject, word: [u8], count: Int) -> Bool {
+  ([@reference] + @others).all(
+    healthy => healthy.bytes_of(subject) is some(text) and copies(words_of(text), word) == count
+  )
+}
+
+spec fn Baseline.has_text(self, subject: Subject) -> Bool {
+  @reference.bytes_of(subject) is some(text) and contents.reads_as_text(text)
+}
+
+spec fn shows(found: [Difference], subject: Subject, check: contents.Check) -> Bool {
+  found.any(
+    one => one.aspect.subject == subject
+      and one.aspect.property is :contents(its, _)
+      and its == check
+  )
+}
+
+// A line that every healthy run had equally often can't be repeated or lost unseen.
+pub proof fn steady_line_is_counted(
+  baseline: Baseline,
+  output: Output,
+  subject: Subject,
+  line: [u8],
+  count: Int,
+) {
+  require count > 0, baseline.always_has_line(subject, line, count), subject != :stderr
+  claim if baseline.unexplained(output) returns found {
+    if output.bytes_of(subject) is some(text)
+        and copies(lines_of(text), line) > count
+        and (subject == :stdout or baseline.has_text(subject)) {
+      shows(found, subject, :line_tally)
+    }
+  }
+
+  claim if baseline.unexplained(output) returns found {
+    if output.bytes_of(subject) is some(text)
+        and copies(lines_of(text), line) < count
+        and baseline.has_text(subject) {
+      shows(found, subject, :lost_line)
+    }
+  }
+
+  if baseline.reference.bytes_of(subject) is some(expected)
+      and output.bytes_of(subject) is some(text) {
+    at = lines_of(expected).find_where(other => other == line) else 0
+    prove contents.is_first_copy(lines_of(expected), at) and lines_of(expected)[at] == line
+    prove every other in baseline.others {
+      other.bytes_of(subject) is some(its)
+        and contents.surplus(lines_of(expected), lines_of(its), at) == 0
+    }
+
+    repeat = Aspect { subject, property: :contents(:line_tally, at) }
+    loss = Aspect { subject, property: :contents(:lost_line, at) }
+    prove baseline.is_steady(repeat) and baseline.is_steady(loss)
+    prove if copies(lines_of(text), line) > count
+        and (subject == :stdout or baseline.has_text(subject)) {
+      outputs.is_damaged_in(baseline.reference, output, repeat)
+    }
+
+    prove if copies(lines_of(text), line) < count and baseline.has_text(subject) {
+      outputs.is_damaged_in(baseline.reference, output, loss)
+    }
+  }
+}
+
+// Nor can such a word be lost, even from standard error.
+pub proof fn steady_word_is_missed(
+  baseline: Baseline,
+  output: Output,
+  subject: Subject,
+  word: [u8],
+  count: Int,
+) {
+  require baseline.always_has_word(subject, word, count),
+    subject == :stderr or baseline.has_text(subject)
+  claim if baseline.unexplained(output) returns found {
+    if output.bytes_of(subject) is some(text) and copies(words_of(text), word) < count {
+      shows(found, subject, :word_tally)
+    }
+  }
+
+  if baseline.reference.bytes_of(subject) is some(expected)
+      and output.bytes_of(subject) is some(text)
+      and copies(words_of(text), word) < count {
+    at = words_of(expected).find_where(other => other == word) else 0
+    prove contents.is_first_copy(words_of(expected), at) and words_of(expected)[at] == word
+    prove every other in baseline.others {
+      other.bytes_of(subject) is some(its)
+        and contents.surplus(words_of(expected), words_of(its), at) == 0
+    }
+
+    loss = Aspect { subject, property: :contents(:word_tally, at) }
+    prove baseline.is_steady(loss)
+    prove outputs.is_damaged_in(baseline.reference, output, loss)
+  }
 }

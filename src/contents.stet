@@ -414,11 +414,15 @@ fn miscounts(expected: [[u8]], found: [[u8]]) -> List<Miscount> {
 const separators = ascii_set(" \t\r\n,;:=|\"'()[]\{}<>")
 
 pub spec fn words_of(text: [u8]) -> [[u8]] {
+  claim result.size <= text.size
+
   words_before(text, text.size) + word_ending_at(text, text.size)
 }
 
 // The words that are complete before `end`.
 spec fn words_before(text: [u8], end: Int) -> [[u8]] {
+  claim if 0 <= end <= text.size { result.size <= word_start(text, end) }
+
   if end <= 0 or end > text.size { return [] }
   at = end - 1
   earlier = words_before(text, at)
@@ -432,6 +436,8 @@ spec fn word_ending_at(text: [u8], end: Int) -> [[u8]] {
 }
 
 spec fn word_start(text: [u8], end: Int) -> Int {
+  claim if end >= 0 { 0 <= result <= end }
+
   if end <= 0 or is_separator(text, end - 1) { end } else { word_start(text, end - 1) }
 }
 
