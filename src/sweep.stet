@@ -1,8 +1,9 @@
 // Decides which runs to make, and in what order. The caller supplies the function that makes one.
 import system
 import ./baseline { Baseline }
+import ./outputs { Aspect }
 import ./runs { Outcome, Run }
-import ./trials { Attempt, Finding, Trial }
+import ./trials { Attempt, Finding, Origin, Trial }
 
 const first_probe = 64
 const healthy_timeout = 5m
@@ -29,14 +30,48 @@ pub data Request { limit: Int?, timeout: Duration, max_file_bytes: Size = system
 // A run failed with its limit left alone, so nothing can be blamed on the limit.
 pub data Unhealthy { number: Int, after_limit: Int?, attempt: Attempt }
 
-pub data Sweep {
+pub type Sweep {
   plan: Plan,
-  baseline: Baseline,
-  healthy_runs: Int = 1,
+  pub readonly baseline: Baseline,
+  pub readonly healthy_runs: Int = 1,
   slowest: Duration,
   largest_file: Size,
   latest_limit: Int? = none,
-  trials: List<Trial> = [],
+  pub readonly trials: List<Trial> = [],
+}
+  claim @healthy_runs == 1 + @baseline.others.size
+  claim every trial in @trials { is_faithful(trial, @baseline) }
+
+spec fn is_faithful(trial: Trial, baseline: Baseline) -> Bool {
+  (every subject in trial.erratic { baseline.surprises_in(subject) >= 3 })
+    and trial.attempts.all(
+      attempt => attempt.origin.limit == trial.limit and is_true_record(attempt, baseline)
+    )
+}
+
+// Whether an attempt has its run's ending and just those of its differences that aren't excused, or
+// else is marked as abridged.
+spec fn is_true_record(attempt: Attempt, baseline: Baseline) -> Bool {
+  origin = attempt.origin
+  attempt.ending == origin.run.ending
+    and attempt.differences.all(
+      one => origin.differences.has(one) and not baseline.varying.has(one.aspect)
+    )
+    and (attempt.is_abridged
+      or origin.differences.all(
+        one => attempt.differences.has(one) or baseline.varying.has(one.aspect)
+      ))
+    and has_steady_damage(origin, baseline)
+}
+
+spec fn has_steady_damage(origin: Origin, baseline: Baseline) -> Bool {
+  every aspect: Aspect {
+    if origin.run.ending is :exited(0)
+        and outputs.is_damaged_in(baseline.reference, origin.run.output, aspect)
+        and baseline.is_steady(aspect) {
+      origin.differences.any(one => one.aspect == aspect)
+    }
+  }
 }
 
 // Returns the finished sweep, whose trials go from the highest limit to the lowest.
@@ -107,18 +142,43 @@ fn healthy_run<E>(
   made
 }
 
-// Makes one more healthy run. What it shows to vary is excused in earlier trials too.
 fn Sweep.learn<E>(edit self, run: fn(Request) -> Run fails E) {
+  @add_healthy(healthy_run(@plan, @healthy_runs + 1, @latest_limit, run))
+}
+
+// What a healthy run shows to vary is excused in earlier trials too.
+fn Sweep.add_healthy(edit self, made: Run) {
+  claim identical(@baseline.others, old @baseline.others + [made.output])
+  claim has_same_runs(@trials, old @trials)
+
   @healthy_runs += 1
-  made = healthy_run(@plan, @healthy_runs, @latest_limit, run)
   @slowest = max(@slowest, made.elapsed)
   @largest_file = max(@largest_file, made.output.largest_file())
   known = @baseline.varying.size
+  spec earlier = @baseline
   @baseline.learn(made.output)
+  prove every aspect: Aspect {
+    if @baseline.is_steady(aspect) { earlier.is_steady(aspect) }
+  }
+
+  prove every trial in @trials {
+    every attempt in trial.attempts { has_steady_damage(attempt.origin, @baseline) }
+  }
+
   if @baseline.varying.size == known { return }
   for edit trial in @trials {
     trial.excuse(@baseline.varying)
     trial.erratic = @baseline.erratic()
+  }
+}
+
+spec fn has_same_runs(trials: [Trial], earlier: [Trial]) -> Bool {
+  trials.size == earlier.size and every at, trial in trials {
+    trial.limit == earlier[at].limit
+      and trial.attempts.size == earlier[at].attempts.size
+      and every index, attempt in trial.attempts {
+        identical(attempt.origin, earlier[at].attempts[index].origin)
+      }
   }
 }
 
@@ -166,16 +226,32 @@ fn Sweep.advance<E>(edit self, at: Int, run: fn(Request) -> Run fails E) {
 
 fn Sweep.attempt<E>(edit self, at: Int, run: fn(Request) -> Run fails E) {
   limit = @trials[at].limit
-  made =
-    run(Request { limit, timeout: @timeout(), max_file_bytes: @largest_file + spare_file_bytes })
-  @latest_limit = limit
-  differences = if made.ending is :exited(0) { @baseline.unexplained(made.output) } else { [] }
-  @trials[at].attempts.push(Attempt { ending: made.ending, message: made.message(), differences })
+  request = Request { limit, timeout: @timeout(), max_file_bytes: @largest_file + spare_file_bytes }
+  @add_limited(at, run(request))
 
   // If the cause is the date or a slow machine and not the limit, a healthy run now will show it
   // too.
   if @trials[at].is_suspect() { @learn(run) }
 
   // This comes last, so that what that run has excused can't crowd out real damage.
+  @abridge(at)
+}
+
+fn Sweep.add_limited(edit self, at: Int, made: Run) {
+  limit = @trials[at].limit
+  @latest_limit = limit
+  differences = if made.ending is :exited(0) { @baseline.unexplained(made.output) } else { [] }
+  spec origin = Origin { limit, run: made, differences }
+  @trials[at].attempts.push(Attempt {
+    ending: made.ending,
+    message: made.message(),
+    differences,
+    origin: proof_only(origin),
+  })
+}
+
+fn Sweep.abridge(edit self, at: Int) {
+  claim has_same_runs(@trials, old @trials)
+
   for edit attempt in @trials[at].attempts { attempt.abridge() }
 }

@@ -1,7 +1,7 @@
 // All the runs at one limit, and what they show together.
 import ./contents { Check }
 import ./outputs { Aspect, Difference, Subject }
-import ./runs { Ending, Outcome }
+import ./runs { Ending, Outcome, Run }
 
 pub const sightings_to_confirm = 3
 pub const max_attempts = 10
@@ -12,7 +12,11 @@ pub data Attempt {
   message: Text? = none,
   differences: List<Difference> = [],
   is_abridged: Bool = false,  // Some were dropped, so excusing the rest doesn't clear the run.
+  origin: ProofOnly<Origin> = proof_only(Origin {}),
 }
+
+// For proofs, the run that an attempt stands for, and its unexplained differences when it was made.
+pub data Origin { limit: Int? = none, run: Run = Run {}, differences: List<Difference> = [] }
 
 const max_kept_per_check = 200
 
@@ -39,7 +43,7 @@ pub spec fn first_of_each_kind(all: [Difference]) -> [Difference] {
 
 // A million missing lines say no more than the first few hundred do, and take far more memory.
 pub fn Attempt.abridge(edit self) {
-  claim @ending == old @ending and @message == old @message
+  claim @ending == old @ending and @message == old @message and identical(@origin, old @origin)
   claim @differences == first_of_each_kind(old @differences)
   claim @is_abridged == (old @is_abridged or @differences != old @differences)
 
@@ -253,6 +257,7 @@ pub fn Trial.excuse(edit self, varying: Set<Aspect>) {
   claim @limit == old @limit and identical(@erratic, old @erratic)
   claim every at, attempt in old @attempts {
     @attempts[at].ending == attempt.ending
+      and identical(@attempts[at].origin, attempt.origin)
       and @attempts[at].is_abridged == attempt.is_abridged
       and @attempts[at].differences.all(one => attempt.differences.has(one))
   }
