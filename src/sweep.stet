@@ -76,6 +76,22 @@ spec fn has_steady_damage(origin: Origin, baseline: Baseline) -> Bool {
 
 // Returns the finished sweep, whose trials go from the highest limit to the lowest.
 pub fn perform<E>(plan: Plan, run: fn(Request) -> Run fails E) -> Sweep {
+  // Every limit from the top down is tried, and has one trial.
+  claim if succeeds and plan.top is :given(highest) {
+    has_tried(result.trials, plan.bottom, highest)
+  }
+
+  claim if succeeds {
+    limits_of(result.trials).all(limit => has_tried(result.trials, plan.bottom, limit))
+  }
+
+  claim if succeeds { has_distinct_limits(result.trials) }
+  claim if succeeds { result.trials.all(trial => result.is_settled(trial)) }
+  claim if succeeds { result.healthy_runs >= plan.healthy_runs }
+
+  // The record has as many runs as were made.
+  claim if succeeds { ask.calls.size == result.runs_on_record() }
+
   first = healthy_run(plan, 1, none, run)
   var sweep = Sweep {
     plan,
@@ -84,21 +100,43 @@ pub fn perform<E>(plan: Plan, run: fn(Request) -> Run fails E) -> Sweep {
     baseline: Baseline.new(first.output),
   }
 
-  while sweep.healthy_runs < plan.healthy_runs { sweep.learn(run) }
+  while sweep.healthy_runs < plan.healthy_runs {
+    invariant sweep.trials.is_empty() and ask.calls.size == sweep.runs_on_record()
+
+    sweep.learn(run)
+  }
 
   top = match plan.top {
     :given(limit) => limit
     :searched(ceiling) => sweep.find_top(ceiling, run)
   }
 
-  probed = sweep.trials.map(trial => trial.limit)
-  for limit in reverse plan.bottom..=top {
-    if not probed.has(limit) { _ = sweep.try_limit(limit, run) }
-  }
-
+  sweep.try_range(plan.bottom, top, run)
   sweep.settle(run)
-  sweep.trials.sort_by(trial => -trial.limit)
+  sweep.sort_trials()
   sweep
+}
+
+spec fn has_tried(trials: [Trial], bottom: Int, top: Int) -> Bool {
+  every limit in bottom..=top { limits_of(trials).has(limit) }
+}
+
+spec fn has_distinct_limits(trials: [Trial]) -> Bool {
+  every limit: Int { limits_of(trials).count_of(limit) <= 1 }
+}
+
+// A limit has been run, its flaws have been seen three times or sought in ten runs, and a false
+// success stands against enough healthy runs.
+spec fn Sweep.is_settled(self, trial: Trial) -> Bool {
+  damaged = trial.attempts.count(attempt => trial.had(attempt, :false_success))
+  is_chancy = damaged < trial.attempts.size or @baseline.varying.size > 0
+  trial.attempts.size > 0
+    and not trial.needs_attempt()
+    and (damaged == 0 or @healthy_runs >= if is_chancy { 100 } else { 20 })
+}
+
+spec fn Sweep.runs_on_record(self) -> Int {
+  @healthy_runs + @trials.sum(trial => trial.attempts.size)
 }
 
 pub fn Sweep.findings(self) -> List<Finding> {
@@ -122,6 +160,9 @@ pub fn Sweep.timeout(self) -> Duration {
   @plan.timeout else max(min_timeout, (@slowest * timeout_factor).round_up(1s))
 }
 
+// Every run is made through this, so that claims can speak of them.
+fn ask<E>(request: Request, run: fn(Request) -> Run fails E) -> Run { run(request) }
+
 fn healthy_run<E>(
   plan: Plan,
   number: Int,
@@ -129,8 +170,12 @@ fn healthy_run<E>(
   run: fn(Request) -> Run fails E,
 ) -> Run {
   claim if succeeds { result.ending is :exited(0) }
+  claim before ask(request, _) { request.limit is none }
+  claim if succeeds {
+    ask.calls.size == 1 and last ask returned made and identical(result, made)
+  }
 
-  made = run(Request { limit: none, timeout: plan.timeout else healthy_timeout })
+  made = ask(Request { limit: none, timeout: plan.timeout else healthy_timeout }, run)
   if made.ending is not :exited(0) {
     fail Unhealthy {
       number,
@@ -143,6 +188,16 @@ fn healthy_run<E>(
 }
 
 fn Sweep.learn<E>(edit self, run: fn(Request) -> Run fails E) {
+  claim has_same_runs(@trials, old @trials)
+  claim if succeeds {
+    ask.calls.size == 1 and @healthy_runs == old @healthy_runs + 1
+  }
+
+  claim if succeeds {
+    last healthy_run returned made
+      and identical(@baseline.others, old @baseline.others + [made.output])
+  }
+
   @add_healthy(healthy_run(@plan, @healthy_runs + 1, @latest_limit, run))
 }
 
@@ -172,7 +227,14 @@ fn Sweep.add_healthy(edit self, made: Run) {
   }
 }
 
+spec fn limits_of(trials: [Trial]) -> [Int] { trials.map(trial => trial.limit) }
+
 spec fn has_same_runs(trials: [Trial], earlier: [Trial]) -> Bool {
+  claim if result { limits_of(trials) == limits_of(earlier) }
+  claim if result {
+    trials.sum(trial => trial.attempts.size) == earlier.sum(trial => trial.attempts.size)
+  }
+
   trials.size == earlier.size and every at, trial in trials {
     trial.limit == earlier[at].limit
       and trial.attempts.size == earlier[at].attempts.size
@@ -183,13 +245,72 @@ spec fn has_same_runs(trials: [Trial], earlier: [Trial]) -> Bool {
 }
 
 fn Sweep.find_top<E>(edit self, ceiling: Int, run: fn(Request) -> Run fails E) -> Int {
+  claim if succeeds {
+    ask.calls.size == @runs_on_record() - (old self).runs_on_record()
+      and @healthy_runs >= old @healthy_runs
+  }
+
+  claim if succeeds and (old @trials).is_empty() {
+    has_distinct_limits(@trials) and limits_of(@trials).all(tried => tried <= result)
+  }
+
   var limit = min(max(first_probe, @plan.bottom), ceiling)
-  while not @try_limit(limit, run) and limit < ceiling { limit = min(limit * 2, ceiling) }
-  limit
+  loop {
+    invariant limit > 0 or limit == ceiling
+    invariant if (old @trials).is_empty() {
+      has_distinct_limits(@trials) and limits_of(@trials).all(tried => tried < limit)
+    }
+
+    if @try_limit(limit, run) or limit >= ceiling { return limit }
+    limit = min(limit * 2, ceiling)
+  }
+}
+
+// Tries each limit that hasn't been tried yet, from the top down.
+fn Sweep.try_range<E>(edit self, bottom: Int, top: Int, run: fn(Request) -> Run fails E) {
+  claim if succeeds {
+    ask.calls.size == @runs_on_record() - (old self).runs_on_record()
+      and @healthy_runs >= old @healthy_runs
+  }
+
+  claim if succeeds { has_tried(@trials, bottom, top) }
+  claim if succeeds {
+    limits_of(@trials).all(tried => tried <= top or limits_of(old @trials).has(tried))
+  }
+
+  claim if succeeds and has_distinct_limits(old @trials) { has_distinct_limits(@trials) }
+
+  probed = @trials.map(trial => trial.limit)
+  for limit in reverse bottom..top + 1 {
+    invariant every other: Int {
+      limits_of(@trials).count_of(other)
+        == probed.count_of(other)
+          + Int(limit <= other <= top and other >= bottom and not probed.has(other))
+    }
+
+    if not probed.has(limit) { _ = @try_limit(limit, run) }
+  }
+}
+
+fn Sweep.sort_trials(edit self) {
+  claim is_permutation(limits_of(@trials), limits_of(old @trials))
+  claim @runs_on_record() == (old self).runs_on_record() and @healthy_runs == old @healthy_runs
+  claim if (old @trials).all(trial => (old self).is_settled(trial)) {
+    @trials.all(trial => @is_settled(trial))
+  }
+
+  @trials.sort_by(trial => -trial.limit)
 }
 
 // Returns whether the command worked every time.
 fn Sweep.try_limit<E>(edit self, limit: Int, run: fn(Request) -> Run fails E) -> Bool {
+  claim if succeeds {
+    ask.calls.size == @runs_on_record() - (old self).runs_on_record()
+      and @healthy_runs >= old @healthy_runs
+  }
+
+  claim if succeeds { limits_of(@trials) == limits_of(old @trials) + [limit] }
+
   at = @trials.size
   @trials.push(Trial { limit, erratic: @baseline.erratic() })
   while @is_open(at) { @advance(at, run) }
@@ -198,8 +319,18 @@ fn Sweep.try_limit<E>(edit self, limit: Int, run: fn(Request) -> Run fails E) ->
 
 // A later healthy run can explain some of a trial's flaws, and leave the others unconfirmed again.
 fn Sweep.settle<E>(edit self, run: fn(Request) -> Run fails E) {
+  claim limits_of(@trials) == limits_of(old @trials)
+  claim if succeeds {
+    ask.calls.size == @runs_on_record() - (old self).runs_on_record()
+      and @healthy_runs >= old @healthy_runs
+  }
+
+  claim if succeeds { @trials.all(trial => @is_settled(trial)) }
+
   var at = 0
   while at < @trials.size {
+    invariant 0 <= at <= @trials.size and every done in 0..at { @is_settled(@trials[done]) }
+
     if @is_open(at) {
       @advance(at, run)
       at = 0
@@ -210,6 +341,8 @@ fn Sweep.settle<E>(edit self, run: fn(Request) -> Run fails E) {
 }
 
 fn Sweep.is_open(self, at: Int) -> Bool {
+  claim result or @is_settled(@trials[at])
+
   @trials[at].needs_attempt() or @healthy_runs < @witnesses_needed(@trials[at])
 }
 
@@ -221,13 +354,34 @@ fn Sweep.witnesses_needed(self, trial: Trial) -> Int {
 }
 
 fn Sweep.advance<E>(edit self, at: Int, run: fn(Request) -> Run fails E) {
+  claim limits_of(@trials) == limits_of(old @trials)
+  claim if succeeds {
+    ask.calls.size == @runs_on_record() - (old self).runs_on_record()
+      and @healthy_runs >= old @healthy_runs
+  }
+
   if @trials[at].needs_attempt() { @attempt(at, run) } else { @learn(run) }
 }
 
 fn Sweep.attempt<E>(edit self, at: Int, run: fn(Request) -> Run fails E) {
+  claim limits_of(@trials) == limits_of(old @trials)
+  claim if succeeds {
+    ask.calls.size == @runs_on_record() - (old self).runs_on_record()
+      and @healthy_runs >= old @healthy_runs
+  }
+
+  claim before Sweep.add_limited(_, place, made) {
+    place == at
+      and last ask(request, _) returned answer
+      and request.limit == (old @trials)[at].limit
+      and identical(made, answer)
+  }
+
+  claim if succeeds { Sweep.add_limited.calls.size == 1 }
+
   limit = @trials[at].limit
   request = Request { limit, timeout: @timeout(), max_file_bytes: @largest_file + spare_file_bytes }
-  @add_limited(at, run(request))
+  @add_limited(at, ask(request, run))
 
   // If the cause is the date or a slow machine and not the limit, a healthy run now will show it
   // too.
@@ -238,6 +392,13 @@ fn Sweep.attempt<E>(edit self, at: Int, run: fn(Request) -> Run fails E) {
 }
 
 fn Sweep.add_limited(edit self, at: Int, made: Run) {
+  claim limits_of(@trials) == limits_of(old @trials)
+  claim @runs_on_record() == (old self).runs_on_record() + 1 and @healthy_runs == old @healthy_runs
+  claim @trials[at].attempts.last() is some(added)
+    and identical(added.origin.run, made)
+    and added.origin.differences
+      == if made.ending is :exited(0) { (old @baseline).unexplained(made.output) } else { [] }
+
   limit = @trials[at].limit
   @latest_limit = limit
   differences = if made.ending is :exited(0) { @baseline.unexplained(made.output) } else { [] }
