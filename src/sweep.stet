@@ -1,9 +1,9 @@
 // Decides which runs to make, and in what order. The caller supplies the function that makes one.
 import system
 import ./baseline { Baseline }
-import ./outputs { Aspect }
+import ./outputs { Aspect, Difference }
 import ./runs { Outcome, Run }
-import ./trials { Attempt, Finding, Origin, Trial }
+import ./trials { Attempt, Finding, Origin, Trial, are_alike, is_from }
 
 const first_probe = 64
 const healthy_timeout = 5m
@@ -49,19 +49,28 @@ spec fn is_faithful(trial: Trial, baseline: Baseline) -> Bool {
     )
 }
 
-// Whether an attempt has its run's ending and just those of its differences that aren't excused, or
-// else is marked as abridged.
+// Whether an attempt has its run's ending and just those of its differences that aren't excused,
+// apart from any that were dropped behind others like them.
 spec fn is_true_record(attempt: Attempt, baseline: Baseline) -> Bool {
   origin = attempt.origin
   attempt.ending == origin.run.ending
     and attempt.differences.all(
       one => origin.differences.has(one) and not baseline.varying.has(one.aspect)
     )
-    and (attempt.is_abridged
-      or origin.differences.all(
-        one => attempt.differences.has(one) or baseline.varying.has(one.aspect)
-      ))
+    and origin.differences.all(
+      one => attempt.differences.has(one)
+        or baseline.varying.has(one.aspect)
+        or is_crowded_out(one, attempt, baseline)
+    )
     and has_steady_damage(origin, baseline)
+}
+
+spec fn is_crowded_out(one: Difference, attempt: Attempt, baseline: Baseline) -> Bool {
+  attempt.is_abridged
+    and attempt.origin.differences.any(
+      other => are_alike(other, one)
+        and (attempt.differences.has(other) or baseline.varying.has(other.aspect))
+    )
 }
 
 spec fn has_steady_damage(origin: Origin, baseline: Baseline) -> Bool {
@@ -139,18 +148,113 @@ spec fn Sweep.runs_on_record(self) -> Int {
   @healthy_runs + @trials.sum(trial => trial.attempts.size)
 }
 
+spec fn lists(findings: [Finding], limit: Int, outcome: Outcome) -> Bool {
+  findings.any(found => found.limit == limit and found.outcome == outcome)
+}
+
+// Whether this one run is enough to show a false success.
+spec fn Sweep.is_plainly_damaged(self, made: Run, aspect: Aspect) -> Bool {
+  made.ending is :exited(0)
+    and outputs.is_damaged_in(@baseline.reference, made.output, aspect)
+    and @baseline.is_steady(aspect)
+    and (aspect.property is :contents(:line_count | :word_tally | :block, _)
+      or (aspect.property is :contents(:line_tally, _)
+        and @baseline.surprises_in(aspect.subject) < 3))
+}
+
+// Whether the run had too many differences to keep, and one of this kind has since been excused.
+spec fn Sweep.may_have_lost(self, attempt: Attempt, aspect: Aspect) -> Bool {
+  attempt.is_abridged
+    and aspect.property is :contents(check, _)
+    and attempt.origin.differences.any(
+      one => is_from(one, aspect.subject, check) and @baseline.varying.has(one.aspect)
+    )
+}
+
+proof fn damage_is_on_record(sweep: Sweep, trial: Trial, attempt: Attempt, aspect: Aspect) {
+  require is_faithful(trial, sweep.baseline), trial.attempts.any(one => identical(one, attempt))
+  require sweep.is_plainly_damaged(attempt.origin.run, aspect),
+    not sweep.may_have_lost(attempt, aspect)
+  claim trial.belongs_under(:false_success)
+
+  prove is_true_record(attempt, sweep.baseline)
+  prove not sweep.baseline.varying.has(aspect)
+  prove attempt.origin.differences.any(one => one.aspect == aspect)
+
+  if aspect.property is :contents(check, _) {
+    prove attempt.differences.any(one => is_from(one, aspect.subject, check))
+  }
+
+  prove trial.is_damaged(attempt)
+  prove trial.had(attempt, :false_success)
+}
+
+proof fn limits_differ(trials: [Trial]) {
+  claim if has_distinct_limits(trials) {
+    every at in 0..trials.size {
+      every earlier in 0..at { trials[earlier].limit != trials[at].limit }
+    }
+  }
+}
+
 pub fn Sweep.findings(self) -> List<Finding> {
   claim every found in result { @trials.any(trial => trial.bears_out(found)) }
   claim every trial in @trials {
     every outcome: Outcome {
-      if trial.belongs_under(outcome) {
-        result.any(found => found.limit == trial.limit and found.outcome == outcome)
-      }
+      if trial.belongs_under(outcome) { lists(result, trial.limit, outcome) }
     }
   }
 
   claim every trial in @trials {
     trial.attempts.is_empty() or result.any(found => found.limit == trial.limit)
+  }
+
+  // A run that claimed success with damage to a steady part is reported, and so is one that hung or
+  // died. These speak of the run itself, and not of what was kept of it.
+  claim every trial in @trials {
+    every attempt in trial.attempts {
+      every aspect: Aspect {
+        if @is_plainly_damaged(attempt.origin.run, aspect) and not @may_have_lost(attempt, aspect) {
+          lists(result, trial.limit, :false_success)
+        }
+      }
+    }
+  }
+
+  claim every trial in @trials {
+    every attempt in trial.attempts {
+      (attempt.origin.run.ending is not :stopped(_) or lists(result, trial.limit, :hung))
+        and (attempt.origin.run.ending is not :killed(_) | :reported_crash(_)
+          or lists(result, trial.limit, :crashed))
+    }
+  }
+
+  // A limit with a flaw is listed under nothing harmless.
+  claim if has_distinct_limits(@trials) {
+    every one in result {
+      every other in result {
+        one.limit != other.limit or one.outcome.is_flaw == other.outcome.is_flaw
+      }
+    }
+  }
+
+  // Every false success has evidence, and none of it is in a part that has varied.
+  claim every found in result {
+    (found.outcome != :false_success or found.example.differences.size > 0)
+      and found.example.differences.all(one => not @baseline.varying.has(one.aspect))
+  }
+
+  proof limits_differ(@trials)
+  prove every trial in @trials {
+    every attempt in trial.attempts {
+      every aspect: Aspect {
+        if @is_plainly_damaged(attempt.origin.run, aspect) and not @may_have_lost(attempt, aspect) {
+          trial.belongs_under(:false_success)
+        }
+      }
+    }
+  } by {
+    damage_is_on_record(self, trial, attempt, aspect)
   }
 
   @trials.flat_map(trial => trial.findings())
@@ -414,5 +518,18 @@ fn Sweep.add_limited(edit self, at: Int, made: Run) {
 fn Sweep.abridge(edit self, at: Int) {
   claim has_same_runs(@trials, old @trials)
 
-  for edit attempt in @trials[at].attempts { attempt.abridge() }
+  for edit attempt in @trials[at].attempts {
+    spec whole = attempt
+    prove is_true_record(whole, @baseline)
+    attempt.abridge()
+    prove every one in attempt.origin.differences {
+      if is_crowded_out(one, whole, @baseline) { is_crowded_out(one, attempt, @baseline) }
+    }
+
+    prove every one in whole.differences {
+      attempt.differences.has(one) or is_crowded_out(one, attempt, @baseline)
+    }
+
+    prove is_true_record(attempt, @baseline)
+  }
 }

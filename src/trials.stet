@@ -20,7 +20,7 @@ pub data Origin { limit: Int? = none, run: Run = Run {}, differences: List<Diffe
 
 const max_kept_per_check = 200
 
-spec fn is_from(one: Difference, subject: Subject, check: Check) -> Bool {
+pub spec fn is_from(one: Difference, subject: Subject, check: Check) -> Bool {
   one.aspect.subject == subject and one.aspect.property is :contents(its, _) and its == check
 }
 
@@ -50,6 +50,10 @@ pub fn Attempt.abridge(edit self) {
   // No kind of damage to any stream or file is lost.
   claim every one in old @differences {
     @differences.has(one) or @differences.count(other => are_alike(other, one)) >= 200
+  }
+
+  claim every one in old @differences {
+    @differences.has(one) or (@is_abridged and @differences.any(other => are_alike(other, one)))
   }
 
   var counts = Map<(Subject, Check), Int>(), kept = List<Difference>()
@@ -118,6 +122,7 @@ pub spec fn Trial.bears_out(self, found: Finding) -> Bool {
     and @belongs_under(found.outcome)
     and found.times == @attempts.count(attempt => @had(attempt, found.outcome))
     and found.out_of == @attempts.size
+    and (found.outcome != :false_success or found.example.differences.size > 0)
     and @attempts.any(
       attempt => @had(attempt, found.outcome)
         and found.example.ending == attempt.ending
