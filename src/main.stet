@@ -121,13 +121,11 @@ fn sweep_limits(options: Options) -> Sweep {
   plan = plan_for(options)
   command = command_for(options.program.text(), options.arguments.texts())
   samples = options.samples.path()
-  io.with_temp_folder(scratch => {
-    if io.is_within(scratch, samples) {
-      fail error.other(
-        "the samples would be copied into themselves, so set TMPDIR to another folder"
-      )
-    }
+  if io.is_within(io.temp_folder(), samples) {
+    fail error.other("the samples would be copied into themselves, so set TMPDIR to another folder")
+  }
 
+  io.with_temp_folder(scratch => {
     space = Workspace { samples, scratch }
     space.clearing_after(
       () => sweep.perform(plan, request => run_afresh(options, command, space, request))

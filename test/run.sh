@@ -24,6 +24,27 @@ expect_line 'Worked: 21-20'
 expect_line 'Healthy output never varied.'
 [ "$(cat in/a)" = one ] && [ ! -e in/new ] || fail "the samples were changed"
 
+# Nor does tidying up follow the links that a run leaves, even one in place of its whole folder.
+mkdir in/sub
+echo two > in/sub/b
+chmod 500 in/sub
+describe_samples() { find in -printf '%p %m %s %T@ %C@\n' | sort; }
+describe_samples > samples_before
+expect_same_samples() { describe_samples | diff samples_before - || fail "the samples were changed"; }
+for trap in \
+  'ln -s "$HERE/in" out; ln -s "$HERE/in/sub" "$TMPDIR/out"; ln -s "$HERE/in/a" ../out' \
+  'chmod -R u+w .; cd ..; rm -r work tmp; ln -s "$HERE/in" work; ln -s "$HERE/in/sub" tmp'
+do
+  expect_exit 0 -s in --from 20 --to 20 sh -ec "$trap"
+  expect_same_samples
+done
+
+# Samples that hold the temporary folder are refused before anything is made there.
+(TMPDIR=$HERE/in; expect_exit 2 -s in true)
+expect_text err 'copied into themselves'
+expect_same_samples
+chmod 700 in/sub
+
 # A damaged file may be larger than memory.
 expect_exit 1 -s in --from 20 --to 20 sh -c '[ $(ulimit -n) != 20 ] || truncate -s 100G a'
 expect_line 'Falsely claimed success: 20'
