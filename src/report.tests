@@ -1,7 +1,7 @@
 import ./helpers { printing, with_files }
 import ./outputs { Output }
 import ./procfs { Descriptor, Status }
-import ./runs { Run, Stall }
+import ./runs { Ending, Run, Stall }
 import ./sweep { Plan }
 
 const plan = Plan { top: :given(10), bottom: 3, healthy_runs: 2 }
@@ -93,4 +93,100 @@ test "a stalled process is shown with its descriptors" {
     "  1-2 -> /a",
     "  3 -> (couldn't be read)",
   ]
+}
+
+// What a command does in one run. Each prints a counter, so that the whole bytes prove nothing.
+table Act       | title: Str                | is_flaw: Bool {
+  works         | "Worked"                  | false
+  cannot_start  | "Never started"           | false
+  refuses       | "Failed honestly"         | false
+  dies          | "Crashed"                 | true
+  panics        | "Crashed"                 | true
+  hangs         | "Hung"                    | true
+  floods        | "Hung"                    | true
+  loses_a_row   | "Falsely claimed success" | true
+  repeats_a_row | "Falsely claimed success" | true
+  loses_a_file  | "Falsely claimed success" | true
+}
+
+fn Act.run(self, count: Int) -> Run {
+  rows = if self is :loses_a_row { 0 } else if self is :repeats_a_row { 2 } else { 1 }
+  var output = with_files(if self is :loses_a_file { [] } else { [("out", "done")] })
+  output.stdout = concat(["run {count}\n", "cold\n".repeat(count % 2), "row\n".repeat(rows)])
+  ending: Ending = match self {
+    :works | :loses_a_row | :repeats_a_row | :loses_a_file => :exited(0)
+    :cannot_start => :not_started("no loader")
+    :refuses => :exited(1)
+    :dies => :killed(11)
+    :panics => :reported_crash(101)
+    :hangs => :stopped(Stall { cause: :timed_out(5s) })
+    :floods => :stopped(Stall { cause: :flooded(9) })
+  }
+
+  Run { ending, output }
+}
+
+// What the report should say of a limit whose runs did these things. It shares no code with it.
+fn expected_entries(limit: Int, acts: [Act]) -> List<Text> {
+  shown = acts.filter(act => act.is_flaw or not acts.any(other => other.is_flaw))
+  shown.map(act => {
+    times = acts.count(other => other.title == act.title)
+    doubt = if act.is_flaw and times < 3 { " (unconfirmed)" } else { "" }
+    tally: Text = if acts.size > 1 and act != :works { "{times} of {acts.size} runs)" } else { "" }
+    "{limit} {act.title}{doubt} {tally}"
+  })
+}
+
+fn limits_in(listing: Str) -> List<Int> {
+  listing.split_text(", ").list().flat_map(range => {
+    (first, last) = range.cut('-')
+    high = first.to_int() else panic("not a limit")
+    low = (last else first).to_int() else panic("not a limit")
+    List.filled_by(high - low + 1, step => high - step)
+  })
+}
+
+// Reads a report back, as an entry for each limit under each heading.
+fn entries_in(report: Str) -> List<Text> {
+  var entries = List<Text>()
+  for paragraph in report.split_text("\n\n").list()[1..] {
+    lines = paragraph.lines()
+    (heading, some(listing)) = lines[0].cut_text(": ") else continue
+    for limit in limits_in(listing) {
+      detail = lines.first_where(
+        line => line.strip_prefix("  at ") is some(rest) and limits_in(rest.cut(':').0).has(limit)
+      )
+
+      entries.push("{limit} {heading} {(detail else "").cut_last('(').1 else ""}")
+    }
+  }
+
+  entries
+}
+
+// Each limit's runs do the acts of its script in turn, and then work.
+test "the report and the exit code say just what the runs did" (scripts: [List<Act>; 3]) {
+  var count = 0, acted = List.filled(3, List<Act>())
+  done = sweep.perform(Plan { ..plan, top: :given(5) }, request => {
+    count += 1
+    at = (request.limit else return Act.works.run(count)) - 3
+    act = scripts[at].get(acted[at].size) else :works
+    acted[at].push(act)
+    act.run(count)
+  })
+
+  var expected = Set<Text>(), most_times = 0
+  for at, acts in acted {
+    expect 1 <= acts.size <= 10
+    expected.extend(expected_entries(at + 3, acts))
+    for flaw in acts.filter(act => act.is_flaw) {
+      times = acts.count(act => act.title == flaw.title)
+      expect times >= 3 or acts.size == 10
+      most_times = max(most_times, times)
+    }
+  }
+
+  expect entries_in(of_sweep(done)).sorted() == expected.keys().sorted()
+  expect verdict(done.findings()).exit_code
+    == if most_times >= 3 { 1 } else if most_times > 0 { 3 } else { 0 }
 }

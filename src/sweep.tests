@@ -249,3 +249,22 @@ test "steady damage is confirmed, however many like differences are excused, and
 
   expect sweep.trials[0].finding(:false_success)?.is_unconfirmed() == false
 }
+
+test "a limit is reopened if a later healthy run excuses some of its flaws" {
+  var tries = 0, has_reached_bottom = false
+  sweep = perform(Plan { ..plan, top: :given(4) }, request => {
+    if request.limit == 3 {
+      has_reached_bottom = true
+      return Run { ending: :killed(11) }
+    }
+
+    if request.limit == 4 { tries += 1 }
+    is_cold = if request.limit == 4 { tries <= 2 } else { has_reached_bottom }
+    is_lost = request.limit == 4 and tries > 2
+    prints("{if is_lost { "" } else { "row\n" }}{if is_cold { "cold\n" } else { "" }}")
+  })
+
+  expect sweep.trials[0].finding(:false_success) is some(found)
+    and found.times == 3
+    and found.out_of == 5
+}
