@@ -360,6 +360,8 @@ fn Sweep.find_top<E>(edit self, ceiling: Int, run: fn(Request) -> Run fails E) -
 
   var limit = min(max(first_probe, @plan.bottom), ceiling)
   loop {
+    // The prover doesn't always find this one by itself.
+    invariant ask.calls.size == @runs_on_record() - (old self).runs_on_record()
     invariant limit > 0 or limit == ceiling
     invariant if (old @trials).is_empty() {
       has_distinct_limits(@trials) and limits_of(@trials).all(tried => tried < limit)
