@@ -75,19 +75,7 @@ fn add_aspects(edit aspects: Set<Aspect>, found: [Difference]) {
 
   claim if aspects.size == old aspects.size { found.all(one => (old aspects).has(one.aspect)) }
 
-  for at, one in found {
-    invariant every aspect: Aspect {
-      aspects.has(aspect)
-        == ((old aspects).has(aspect) or found[..at].any(done => done.aspect == aspect))
-    }
-
-    invariant aspects.size >= old aspects.size
-    invariant if aspects.size == old aspects.size {
-      found[..at].all(done => (old aspects).has(done.aspect))
-    }
-
-    aspects.add(one.aspect)
-  }
+  for one in found { aspects.add(one.aspect) }
 }
 
 fn count_each(edit counts: Map<Subject, Int>, subjects: Set<Subject>) {
@@ -203,10 +191,6 @@ pub proof fn steady_line_is_counted(
       and output.bytes_of(subject) is some(text) {
     at = lines_of(expected).find_where(other => other == line) else 0
     prove contents.is_first_copy(lines_of(expected), at) and lines_of(expected)[at] == line
-    prove every other in baseline.others {
-      other.bytes_of(subject) is some(its)
-        and contents.surplus(lines_of(expected), lines_of(its), at) == 0
-    }
 
     repeat = Aspect { subject, property: :contents(:line_tally, at) }
     loss = Aspect { subject, property: :contents(:lost_line, at) }
@@ -243,10 +227,6 @@ pub proof fn steady_word_is_missed(
       and copies(words_of(text), word) < count {
     at = words_of(expected).find_where(other => other == word) else 0
     prove contents.is_first_copy(words_of(expected), at) and words_of(expected)[at] == word
-    prove every other in baseline.others {
-      other.bytes_of(subject) is some(its)
-        and contents.surplus(words_of(expected), words_of(its), at) == 0
-    }
 
     loss = Aspect { subject, property: :contents(:word_tally, at) }
     prove baseline.is_steady(loss)

@@ -155,12 +155,6 @@ spec fn is_multiple(number: Int, step: Int) -> Bool {
   step > 0 and number % step == 0
 }
 
-proof fn next_multiple(at: Int, step: Int) {
-  require at >= 0, is_multiple(at, step)
-  claim is_multiple(at + step, step)
-  claim every between in at + 1..at + step { not is_multiple(between, step) }
-}
-
 fn binary_changes(expected: [u8], found: [u8]) -> List<Change> {
   claim every change in result { may_fail(expected, found, change.check, change.at) }
   claim every at: Int {
@@ -169,16 +163,13 @@ fn binary_changes(expected: [u8], found: [u8]) -> List<Change> {
 
   var all = length_changes(expected.size, found.size, "byte")
   block_bytes = max(min_block_bytes, expected.size.ceil_div(max_blocks))
-  prove block_bytes == block_size(expected.size)
   var at = 0
   while at < expected.size {
     invariant at >= 0 and is_multiple(at, block_bytes)
-    invariant every change in all { may_fail(expected, found, change.check, change.at) }
     invariant every done in 0..at {
       if must_fail(expected, found, :block, done) { has_damage(all, :block, done) }
     }
 
-    proof next_multiple(at, block_bytes)
     end = min(at + block_bytes, expected.size)
     if end > found.size or found[at..end] != expected[at..end] {
       all.push(Change { check: :block, at, detail: "differs near byte {at}" })

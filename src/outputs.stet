@@ -125,14 +125,7 @@ pub fn differences(expected: Output, found: Output) -> List<Difference> {
       }
     }
 
-    more = entry_differences(path, entry, found, renames)
-    prove every aspect: Aspect {
-      if aspect.subject == :entry(path) and is_damaged_in(expected, found, aspect) {
-        reports(more, aspect.subject, aspect.property)
-      }
-    }
-
-    all.append(more)
+    all.append(entry_differences(path, entry, found, renames))
   }
 
   if renames.unmatched.first() is some(path) {

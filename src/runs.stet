@@ -119,10 +119,6 @@ fn crash_line(stderr: [u8]) -> [u8]? {
   spec var done = 0
   for line in stderr.split('\n') {
     invariant 0 <= done <= lines.size and _rest.remaining() == lines[done..]
-    invariant if first is not none {
-      any at in 0..done { is_crash_by_itself(lines[at]) }
-    }
-
     invariant if go_line is not none {
       any at in 0..done { has_go_words(lines[at]) }
     }
@@ -143,7 +139,6 @@ fn crash_line(stderr: [u8]) -> [u8]? {
       }
     }
 
-    prove line == lines[done]
     spec done += 1
     if go_line is not none and line.starts_with("goroutine ") { return go_line }
     if first is not none { continue }

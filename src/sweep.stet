@@ -109,11 +109,7 @@ pub fn perform<E>(plan: Plan, run: fn(Request) -> Run fails E) -> Sweep {
     baseline: Baseline.new(first.output),
   }
 
-  while sweep.healthy_runs < plan.healthy_runs {
-    invariant sweep.trials.is_empty() and ask.calls.size == sweep.runs_on_record()
-
-    sweep.learn(run)
-  }
+  while sweep.healthy_runs < plan.healthy_runs { sweep.learn(run) }
 
   top = match plan.top {
     :given(limit) => limit
@@ -177,16 +173,7 @@ proof fn damage_is_on_record(sweep: Sweep, trial: Trial, attempt: Attempt, aspec
     not sweep.may_have_lost(attempt, aspect)
   claim trial.belongs_under(:false_success)
 
-  prove is_true_record(attempt, sweep.baseline)
-  prove not sweep.baseline.varying.has(aspect)
   prove attempt.origin.differences.any(one => one.aspect == aspect)
-
-  if aspect.property is :contents(check, _) {
-    prove attempt.differences.any(one => is_from(one, aspect.subject, check))
-  }
-
-  prove trial.is_damaged(attempt)
-  prove trial.had(attempt, :false_success)
 }
 
 proof fn limits_differ(trials: [Trial]) {
@@ -435,8 +422,6 @@ fn Sweep.settle<E>(edit self, run: fn(Request) -> Run fails E) {
 
   var at = 0
   while at < @trials.size {
-    invariant 0 <= at <= @trials.size and every done in 0..at { @is_settled(@trials[done]) }
-
     if @is_open(at) {
       @advance(at, run)
       at = 0
