@@ -91,36 +91,75 @@ One run with a repeated line is enough to be reported. But if healthy runs keep 
 lines, as when a process ID matches one of a list of numbers, the same line has to be repeated in
 three runs at a limit.
 
+A lost line is reported at once if that changes a steady number of lines, or if a steady word went
+with it. Otherwise it has to be lost in three runs at a limit.
+
 A suspect run is repeated, with a healthy run after each try. Anything that those show to vary is
 excused at every limit. A false success only stands against at least 20 healthy runs, or 100 if
-output varies or the damage comes and goes. Only a run's first 200 differences of a kind are kept, so
-damage can be missed in a run that has that many chance differences ahead of it.
+output varies or the damage comes and goes. Only a run's first 200 differences of a kind are kept,
+so damage can be missed in a run that has that many chance differences ahead of it.
 
 ## What's proved
 
+The proofs follow a run from the output that was captured to the findings that the report is written
+from. They're about calls that return, so they don't rule out a panic or show that a sweep ends.
+
+**Comparing output**
 - The comparison reports any change to standard output, and any expected file that's missing or has
-  other contents.
-- A part of the output counts as varying just when a healthy run has differed there. Differences in
-  such a part are left out when a run is compared.
-- If a limit's record has a run that exited with 0 and an unexcused difference of that kind, the
-  limit is classed as a false success, and never as having worked.
-- The same goes for a line that's on record as repeated, unless the record says that healthy runs
-  keep repeating lines there.
-- An exit is never classed as an honest failure if a crash line was found in its standard error. If
-  a limit's record has a run that reported a crash, the limit is classed as crashed, and never as
-  having failed honestly.
-- The exit code for a report is 0 just when none of its findings is a flaw, and 1 just when a flaw is
-  counted three times.
+  other contents. A part counts as varying just when a healthy run has differed there.
+- In text, whatever else varies, it reports more or fewer of a line, or fewer of a word, that every
+  healthy run had equally often, and a change to a steady number of lines. In binary output it
+  reports a change to a steady block. That's for standard output and for files that keep their
+  names. Of standard error, it's just for words.
+- A stream or file only counts as repeating lines by chance once three healthy runs have each
+  repeated a line there that hadn't varied.
+
+**From runs to findings**
+- A finished sweep has tried every limit from its highest down to `--to`. Each limited run is on
+  record once, with its own ending, under the limit that it was given.
+- A run's record has just those of its differences that no healthy run has shown, unless it's marked
+  as abridged. Abridging keeps the first 200 of each kind.
+- Every limit that was tried is listed: under each flaw that it showed, or else under each harmless
+  outcome. So a run that hung or died of a signal is always listed as hung or crashed.
+- A failure with one of the three kinds of crash line is never called honest.
+- If a limit's record has a run that exited with 0, and a missing file or changed bytes that nothing
+  excuses, the limit is a false success, and is never said to have worked.
+- One run that exits with 0 is enough for a false success if it changed a steady number of lines or
+  a steady block, lost a steady word, or repeated a steady line where that doesn't happen by chance.
+  The exception is a run with too many differences to keep, if one of that kind was excused later.
+- Every false success has evidence, and none of it is in a part that has varied. It stands against
+  at least 20 healthy runs, or 100 if output varies or the damage comes and goes.
+- A finding's count is the number of the limit's runs that had that outcome. A flaw is confirmed
+  just when that's three or more, and is only left unconfirmed after ten runs.
+- The exit code for a report is 0 just when none of its findings is a flaw, and 1 just when a flaw
+  is counted three times.
+
+**Starting and stopping a run**
 - A run only starts after its folder has been refreshed. It's asked for with no extra descriptors,
-  with both the soft and the hard limit set, and as a process tree that can be killed whole.
+  with both the soft and the hard limit that the sweep chose, and as a process tree that can be
+  killed whole.
+- A run is only left once it has ended by itself, or has been killed and the check for survivors has
+  found none. That check itself is only tested.
+- A run only counts as a success if it exited with 0 and what was captured is within `--max-output`.
 
 ## What's only tested
 
-- Finding damage inside output that varies, such as a lost or repeated line, and telling it from
-  chance. That's statistical, so a variation that's rarer than about one run in 100 can be reported
-  as unconfirmed, or with very bad luck as confirmed.
-- Finding the crash lines in standard error.
-- Leftover files, modes, varying file names and standard error.
-- The order of runs, and carrying each run's differences through its record to the report.
-- On real processes: that no descriptor leaks, that the limit takes effect, that nothing of a stopped
-  run survives, what's read from /proc, and that the copy is faithful and the original untouched.
+- Other damage inside output that varies, such as a changed word whose old value appears a varying
+  number of times, or output that's much shorter. Also that a line lost in three runs is confirmed.
+- Telling damage from chance. That's statistical, so a variation that's rarer than about one run in
+  100 can be reported as unconfirmed, or with very bad luck as confirmed.
+- Leftover files, modes, and the contents of files whose names vary.
+- The order of runs, the timeout, the search for the highest limit, and recognizing a loader's
+  failure.
+- The text of the report, which is read back and compared with a model of the runs, and that the
+  tool prints it and exits with its code.
+- On real processes: that no descriptor leaks, that the limit takes effect, that output is captured
+  whole, what's read from /proc, and that the copy is faithful and the original untouched.
+- Also on real processes: that a run is stopped if it hangs, floods or waits for the terminal, that
+  nothing of it survives, and that no run follows one that can't be killed. The survivors that are
+  looked for are the processes that /proc showed just before the kill.
+
+Where the tool may read and write is checked at run time, against the limits in package.stet.
+
+`stet prove --thorough` checks the proofs, and `stet test --thorough --scripts` runs the tests. The
+scripts need `cc` and `script`, and test/unkillable.sh skips itself where ptrace isn't allowed.
