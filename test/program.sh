@@ -19,4 +19,38 @@ expect_caught() {
   [ ! -e in/bin/result ] || fail "$*: the samples were changed"
 }
 
-expect_caught -s in in/bin/job
+# It makes no difference how the folder or the program is named.
+mkdir other
+ln -s in alias
+ln -s ../in/bin other/bin
+ln -s ../in/bin/job other/shortcut
+for samples in in "$HERE/in/" alias; do
+  for program in in/bin/job ./in/bin/job other/../in/bin/job "$HERE/in/bin/job" alias/bin/job \
+    other/bin/job other/shortcut bin/job
+  do
+    expect_caught -s "$samples" "$program"
+  done
+
+  for folder in "$HERE/in/bin" "$HERE/alias/bin/" bin; do
+    (PATH=/missing:$folder:$PATH; expect_caught -s "$samples" job)
+  done
+done
+
+# A link among the samples keeps its name, which the program may go by.
+printf '#!/bin/sh\n[ "${0##*/}" = nickname ]\n' > in/tool
+chmod +x in/tool
+ln -s tool in/nickname
+expect_exit 0 -s in --from 20 --to 20 in/nickname
+
+# A folder whose name only begins like theirs isn't among them.
+mkdir input
+cp /bin/true input/
+expect_exit 0 -s in --from 20 --to 20 input/true
+(PATH=$HERE/input; "$PROGRAM" -s in --from 20 --to 20 true > out 2> err) || fail "PATH was changed"
+
+# The samples may be the current folder, and the program a binary.
+mv input/true in/
+(cd in; "$PROGRAM" -s . ./true > ../out 2> ../err) || fail "the binary didn't run"
+expect_line 'Worked: 64-4'
+(cd in/bin; "$PROGRAM" -s .. --from 21 --to 20 ./job > ../../out 2> ../../err) || true
+expect_line '    bin/result is empty'
