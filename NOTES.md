@@ -47,7 +47,9 @@
 - Processes that a command leaves behind get half a second to finish, and are then killed. If the
   command ended by itself, one that can't be killed only gets a line on standard error.
 - A command gets /dev/null as its input, an empty TMPDIR of its own, and no core files.
-- A relative path to the program is looked for from the current folder, and then in the copy.
+- A relative path to the program is looked for from the current folder, and then in the copy. A
+  program that's among the samples is run from the copy, however it's named. Arguments are passed as
+  they are, so one with an absolute path to a sample names the original.
 - The copy keeps modes, modification times and links that stay inside it. Hard links become separate
   files. Samples with a pipe, a socket, a device or a link that may lead out are refused.
 - `--samples` can't name a link that's in the temporary folder and leads out of it.

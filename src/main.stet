@@ -71,14 +71,38 @@ fn plan_for(options: Options) -> Plan {
 
 // A path such as ./build/tool means what it does in the user's shell, though the command runs in
 // another folder. If there's no such program here, it's left to be found among the samples.
-fn command_for(program: Str, arguments: [Text]) -> exec.Command {
-  as_given = exec.any_program(program, arguments)
-  if program.starts_with("/") or not program.contains("/") { return as_given }
-  exec.check_exists(as_given) catch reason {
-    if reason is :missing { return as_given }
+fn command_for(program: Str, arguments: [Text], samples: Path) -> exec.Command {
+  found = locate(program) else return exec.any_program(program, arguments)
+
+  // A script may work in the folder that it's in, so a sample is never started from the original.
+  if workspace.sample_program(samples, found) is some(path) {
+    return exec.any_program(path, arguments)
+  }
+
+  if program.starts_with("/") or not program.contains("/") {
+    return exec.any_program(program, arguments)
   }
 
   exec.any_program("{io.real_path(".")}/{program.trim_prefix("./")}", arguments)
+}
+
+// Returns the path of the program that a shell would try to start.
+fn locate(program: Str) -> Text? {
+  if program.contains("/") {
+    return if why_unrunnable(program) is some(:missing) { none } else { program }
+  }
+
+  for folder in (try Env.get("PATH")).split(':') {
+    path: Text = "{if folder.is_empty() { "." } else { folder }}/{program}"
+    if why_unrunnable(path) is none { return path }
+  }
+
+  none
+}
+
+fn why_unrunnable(path: Str) -> system.FsError? {
+  exec.check_exists(exec.any_program(path)) catch reason { return reason }
+  none
 }
 
 fn run_afresh(options: Options, command: exec.Command, space: Workspace, request: Request) -> Run {
@@ -119,12 +143,12 @@ fn run_afresh(options: Options, command: exec.Command, space: Workspace, request
 
 fn sweep_limits(options: Options) -> Sweep {
   plan = plan_for(options)
-  command = command_for(options.program.text(), options.arguments.texts())
   samples = options.samples.path()
   if io.is_within(io.temp_folder(), samples) {
     fail error.other("the samples would be copied into themselves, so set TMPDIR to another folder")
   }
 
+  command = command_for(options.program.text(), options.arguments.texts(), samples)
   io.with_temp_folder(scratch => {
     space = Workspace { samples, scratch }
     space.clearing_after(

@@ -1,5 +1,7 @@
 // The folders that a run works in. They have the same paths in every run, since output may name
 // them.
+import error
+import exec { any_argument }
 import file_details
 import io
 import system
@@ -14,6 +16,26 @@ pub data Uncopyable { path: Text, reason: Text }
 
 pub fn Workspace.work_folder(self) -> Path { "{@scratch}/work" }
 pub fn Workspace.temp_folder(self) -> Path { "{@scratch}/tmp" }
+
+// Returns a program's path from the top of the copy, or none if it isn't a sample. A link among the
+// samples keeps its name, since the program may go by that.
+pub fn sample_program(samples: Path, program: Str) -> Text? {
+  top = "{io.real_path(samples)}/"
+  (folder, name) = program.cut_last('/')
+  unfollowed = "{resolve("{folder}/")}/{name else ""}"
+  target = resolve(program)
+  "./{try (unfollowed.strip_prefix(top) else target.strip_prefix(top))}"
+}
+
+// This starts readlink because the path may be anywhere, and the tool itself reads few places.
+fn resolve(path: Str) -> Text {
+  finished = exec.run("readlink -e -z -- {any_argument(path)}", timeout: 10s) catch e {
+    fail error.other("can't run readlink: {e}")
+  }
+
+  real = finished.output_if_ok() else fail error.other("can't tell where {path} leads")
+  system.decode_file_name(real.cut(0).0)
+}
 
 // Replaces whatever the last run left with a copy of the samples and an empty temporary folder.
 pub fn Workspace.refresh(self) {

@@ -46,7 +46,7 @@ expect_exit 0 -s in --from 20 --to 20 in/nickname
 mkdir input
 cp /bin/true input/
 expect_exit 0 -s in --from 20 --to 20 input/true
-(PATH=$HERE/input; "$PROGRAM" -s in --from 20 --to 20 true > out 2> err) || fail "PATH was changed"
+(PATH=$HERE/input:$PATH; expect_exit 0 -s in --from 20 --to 20 true)
 
 # The samples may be the current folder, and the program a binary.
 mv input/true in/
