@@ -10,6 +10,12 @@ expect_text out 'standard output has 9 lines instead of 1,000,000'
 expect_exit 1 -s in --from 21 --to 20 sh -c 'echo $$; seq 100000 | sed "s/^500$(ulimit -n)$/0/"'
 expect_text out 'standard output has "0" instead of "50020" in line 50021'
 
+# Every line is out of place, and none of those differences is damage until it has repeated.
+timeout 100 "$PROGRAM" -s in --from 20 --to 20 sh -c '
+  echo $$
+  if [ $(ulimit -n) = 20 ]; then seq 300000 -1 1; else seq 300000; fi' > out 2> err || true
+expect_text out 'standard output has "300000" instead of "1" in line 2'
+
 # The first healthy run alone prints a line more.
 expect_exit 1 -s in --from 20 --to 20 sh -c '
   if mkdir "$HERE/cache" 2> /dev/null; then echo cold; fi
