@@ -60,3 +60,19 @@ test "a false success is withdrawn once a healthy run differs in the same way" {
   expect trial.finding(:false_success) is none
   expect trial.finding(:worked)?.times == 3
 }
+
+// Abridging doesn't help here, since it keeps some differences for each file.
+test "any kind of difference is judged quickly, even in each of many files" {
+  check = each(Check.all)
+  attempts = List.filled_by(2, run => Attempt {
+    ending: :exited(0),
+    differences: List.filled_by(50_000, file => Difference {
+      aspect: Aspect { subject: :entry("{file}"), property: :contents(check, run) },
+      detail: "differs",
+    }),
+  })
+
+  trial = Trial { limit: 5, attempts }
+  expect trial.is_suspect() and trial.needs_attempt()
+  expect trial.findings().map(found => found.times) == [2]
+}
