@@ -92,12 +92,16 @@ pub fn Finding.is_unconfirmed(self) -> Bool {
   @outcome.is_flaw and @times < sightings_to_confirm
 }
 
+spec fn Trial.sightings(self, aspect: Aspect) -> Int {
+  @attempts.count(attempt => attempt.differences.any(one => one.aspect == aspect))
+}
+
 // Whether a run's output counts as damaged, given the limit's other runs.
 pub spec fn Trial.is_damaged(self, attempt: Attempt) -> Bool {
   attempt.differences.any(
     one => one.aspect.is_conclusive()
       or (one.aspect.property is :contents(:line_tally, _) and not @erratic.has(one.aspect.subject))
-      or @attempts.count(other => other.differences.any(seen => seen.aspect == one.aspect)) >= 3
+      or @sightings(one.aspect) >= 3
   )
 }
 
@@ -130,27 +134,50 @@ pub spec fn Trial.bears_out(self, found: Finding) -> Bool {
     )
 }
 
-fn Trial.sightings(self, aspect: Aspect) -> Int {
-  @attempts.count(attempt => attempt.differences.any(one => one.aspect == aspect))
+// The aspects in which each run differed. A run may have thousands, too many to search for each.
+fn Trial.index(self) -> List<Set<Aspect>> {
+  claim @is_indexed_by(result)
+
+  @attempts.map(attempt => Set.of(attempt.differences.map(one => one.aspect)))
+}
+
+spec fn Trial.is_indexed_by(self, index: [Set<Aspect>]) -> Bool {
+  every aspect: Aspect {
+    index.count(aspects => aspects.has(aspect)) == @sightings(aspect)
+  }
 }
 
 // A repeated line is only put down to chance where healthy runs keep repeating lines too.
-fn Trial.is_damage(self, aspect: Aspect) -> Bool {
+fn Trial.is_damage(self, aspect: Aspect, index: [Set<Aspect>]) -> Bool {
   aspect.is_conclusive()
     or (aspect.is_line_tally() and not @erratic.has(aspect.subject))
-    or @sightings(aspect) >= sightings_to_confirm
+    or index.count(aspects => aspects.has(aspect)) >= sightings_to_confirm
 }
 
-fn Trial.outcome_of(self, attempt: Attempt) -> Outcome {
-  claim every outcome: Outcome { (result == outcome) == @had(attempt, outcome) }
+// Returns the outcome of each run, in order.
+fn Trial.outcomes(self) -> List<Outcome> {
+  claim result.size == @attempts.size
+  claim every at, attempt in @attempts {
+    every outcome: Outcome { (result[at] == outcome) == @had(attempt, outcome) }
+  }
 
-  runs.classify(attempt.ending, attempt.differences.any(one => @is_damage(one.aspect)))
+  claim every outcome: Outcome {
+    result.count(one => one == outcome) == @attempts.count(attempt => @had(attempt, outcome))
+  }
+
+  index = @index()
+  @attempts.map(
+    attempt => runs.classify(
+      attempt.ending,
+      attempt.differences.any(one => @is_damage(one.aspect, index)),
+    )
+  )
 }
 
 pub fn Trial.times(self, outcome: Outcome) -> Int {
   claim result == @attempts.count(attempt => @had(attempt, outcome))
 
-  @attempts.count(attempt => @outcome_of(attempt) == outcome)
+  @outcomes().count(one => one == outcome)
 }
 
 // Returns none if the limit isn't to be listed under this outcome. One flawed run is enough to keep
@@ -197,9 +224,11 @@ pub fn Trial.finding(self, outcome: Outcome) -> Finding? {
     found.example.ending is :exited(0) and @attempts.any(attempt => attempt.differences.size > 0)
   }
 
-  if not outcome.is_flaw and @attempts.any(attempt => @outcome_of(attempt).is_flaw) { return none }
-  first = try @attempts.first_where(attempt => @outcome_of(attempt) == outcome)
-  damage = first.differences.filter(one => @is_damage(one.aspect))
+  outcomes = @outcomes()
+  if not outcome.is_flaw and outcomes.any(one => one.is_flaw) { return none }
+  first = @attempts[try outcomes.find(outcome)]
+  index = @index()
+  damage = first.differences.filter(one => @is_damage(one.aspect, index))
   example = Attempt { ending: first.ending, message: first.message, differences: damage }
   Finding { limit: @limit, outcome, times: @times(outcome), out_of: @attempts.size, example }
 }
@@ -219,7 +248,7 @@ pub fn Trial.findings(self) -> List<Finding> {
 // Whether the latest run had a flaw, or a difference that may turn out to be one.
 pub fn Trial.is_suspect(self) -> Bool {
   latest = @attempts.last() else return false
-  @outcome_of(latest).is_flaw or not latest.differences.is_empty()
+  runs.classify(latest.ending, is_damaged: not latest.differences.is_empty()).is_flaw
 }
 
 pub fn Trial.needs_attempt(self) -> Bool {
@@ -238,10 +267,14 @@ pub fn Trial.needs_attempt(self) -> Bool {
 
   latest = @attempts.last() else return true
   if @attempts.size >= max_attempts { return false }
+  outcomes = @outcomes()
   may_repeat =
-    @outcome_of(latest) == :worked and (latest.is_abridged or not latest.differences.is_empty())
+    outcomes.last() == :worked and (latest.is_abridged or not latest.differences.is_empty())
   may_repeat
-    or Outcome.all.any(outcome => outcome.is_flaw and 0 < @times(outcome) < sightings_to_confirm)
+    or Outcome.all.any(
+      outcome => outcome.is_flaw
+        and 0 < outcomes.count(one => one == outcome) < sightings_to_confirm
+    )
 }
 
 // Forgets the differences that healthy runs have shown since.
