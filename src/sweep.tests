@@ -268,3 +268,12 @@ test "a limit is reopened if a later healthy run excuses some of its flaws" {
     and found.times == 3
     and found.out_of == 5
 }
+
+test "a timing that varies in every run, but in another record each time, isn't blamed" {
+  var rng = random.new(1)
+  sweep = perform(Plan { ..plan, top: :given(12) }, _ => {
+    Run { output: printing(List.filled_by(4000, _ => u8(Int(rng.below(1000) == 0)))) }
+  })
+
+  expect sweep.limits(:worked).size == 10
+}
