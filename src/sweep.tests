@@ -1,5 +1,6 @@
 import random
 import ./helpers { printing }
+import ./outputs { Entry, Output }
 import ./runs { Outcome }
 
 const plan = Plan { top: :given(6), bottom: 3, healthy_runs: 3 }
@@ -276,4 +277,40 @@ test "a timing that varies in every run, but in another record each time, isn't 
   })
 
   expect sweep.limits(:worked).size == 10
+}
+
+// Ways to report on many jobs, of which a few are slow by chance.
+type Layout = records | lines | retries | files | unnamed_files
+
+fn Layout.output(self, slow: [Bool], total: Int, edit rng: random.Rng) -> Output {
+  var output = Output {}, names = List.filled_by(slow.size, job => job)
+  if self is :unnamed_files { rng.shuffle(edit names) }
+  for job, is_slow in slow {
+    line: Text = "job{job} {Int(is_slow)}ms\n"
+    match self {
+      :records => output.stdout.put_le32(u32(Int(is_slow)))
+      :lines => output.stdout.extend(line)
+      :retries => output.stdout.extend("job{job}\n".repeat(1 + Int(is_slow)))
+      :files => output.entries["{job}"] = Entry { bytes: line.bytes }
+      :unnamed_files => output.entries["{rng.below(1 << 40)}.txt"] = Entry {
+        bytes: "{rng.below(1 << 40)}\n{if slow[names[job]] { "slow\n" } else { "" }}".bytes,
+      }
+    }
+  }
+
+  output.stdout.extend("total {total}\n")
+  output
+}
+
+test "wherever chance differences fall, they aren't blamed, and steady damage among them is" {
+  layout = each(Layout.all)
+  (jobs, odds) = each((1000, 40), (300, 100), (300, 1000))
+  var rng = random.new(each(1, 2))
+  sweep = perform(Plan { ..plan, top: :given(10) }, request => {
+    slow = List.filled_by(jobs, _ => rng.below(odds) == 0)
+    Run { output: layout.output(slow, if request.limit == 3 { 0 } else { 7 }, edit rng) }
+  })
+
+  expect sweep.limits(:worked) == [10, 9, 8, 7, 6, 5, 4]
+  expect sweep.trials[7].finding(:false_success)?.is_unconfirmed() == false
 }
