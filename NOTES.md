@@ -4,6 +4,9 @@
 - **What if healthy runs keep repeating different lines?** Rules 2 and 8 then clash, as one more
   repeat is probably chance. Once three healthy runs have each repeated a line that had been steady
   in a stream or file, a repeat there only counts if three runs at a limit have the same one.
+- **What if healthy runs keep differing in new places?** Rules 1 and 2 then clash. Rule 2 wins: that
+  kind of difference has to be in the same place in five runs at a limit. So real damage of that
+  kind is missed if it moves too, or is rare. The alternative blames healthy commands.
 - **May a line whose count varies go missing?** More of it is never blamed. But if the first healthy
   run had it least often, and a limited run has it less often still, that's reported as lost output,
   by rule 1. If another healthy run had it less often than the first, its loss is excused.

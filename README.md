@@ -94,6 +94,11 @@ three runs at a limit.
 A lost line is reported at once if that changes a steady number of lines, or if a steady word went
 with it. Otherwise it has to be lost in three runs at a limit.
 
+Variation may wander, as when a few of many timings are slow in each run. If three healthy runs after
+the twentieth each show one kind of difference in a new place, that kind only counts when five runs
+at a limit have it in the same place. That holds for the one stream or file, or for all files if the
+new places were in three different ones.
+
 A suspect run is repeated, with a healthy run after each try. Anything that those show to vary is
 excused at every limit. A false success only stands against at least 20 healthy runs, or 100 if
 output varies or the damage comes and goes. Only a run's first 200 differences of a kind are kept,
@@ -112,9 +117,13 @@ from. They're about calls that return, so they don't rule out a panic or show th
   reports a change to a steady block. That's for standard output and for files that keep their
   names. Of standard error, it's just for words.
 - A stream or file only counts as repeating lines by chance once three healthy runs have each
-  repeated a line there that hadn't varied.
+  repeated a line there that hadn't varied. A kind of difference only counts as wandering once three
+  late healthy runs have each shown it in a new place.
 
 **From runs to findings**
+
+Where these say that one run is enough to show damage, that's for kinds of difference that don't
+wander. Those that do are reported just when five runs at a limit have the same one.
 - A finished sweep has tried every limit from its highest down to `--to`. Each limited run is on
   record once, with its own ending, under the limit that it was given.
 - A run's record has just those of its differences that no healthy run has shown, unless it's marked
@@ -146,8 +155,8 @@ from. They're about calls that return, so they don't rule out a panic or show th
 
 - Other damage inside output that varies, such as a changed word whose old value appears a varying
   number of times, or output that's much shorter. Also that a line lost in three runs is confirmed.
-- Telling damage from chance. That's statistical, so a variation that's rarer than about one run in
-  100 can be reported as unconfirmed, or with very bad luck as confirmed.
+- Telling damage from chance, and noticing that variation wanders. That's statistical, so a variation that's rarer than about one run in
+  100, or one in 20 if it wanders, can be reported as unconfirmed, or with very bad luck as confirmed.
 - Leftover files, modes, and the contents of files whose names vary.
 - The order of runs, the timeout, the search for the highest limit, and recognizing a loader's
   failure.

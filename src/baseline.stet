@@ -1,12 +1,14 @@
 // What good output looks like: the first healthy run's output, less every aspect in which another
 // healthy run has differed from it.
 import ./contents { copies, lines_of, words_of }
-import ./outputs { Aspect, Difference, Output, Subject, differences }
+import ./outputs { Aspect, Difference, Family, Output, Subject, differences }
 
 pub type Baseline {
   pub readonly reference: Output,
   pub readonly varying: Set<Aspect>,
   surprises: Map<Subject, Int>,  // how many healthy runs repeated a line that had been steady
+  wanderings: Map<Family, Int>,  // how many late healthy runs varied in a new place
+  run_count: Int = 1,
   pub readonly others: ProofOnly<List<Output>>,  // the healthy outputs after the first
 }
   // Nothing is excused that all healthy runs agree in.
@@ -14,14 +16,28 @@ pub type Baseline {
     @others.any(other => outputs.may_differ(@reference, other, aspect))
   }
   claim every subject: Subject { 0 <= (@surprises.get(subject) else 0) <= @others.size }
+  claim @run_count == 1 + @others.size
+  claim every family: Family {
+    0 <= (@wanderings.get(family) else 0) <= max(@run_count - 20, 0)
+  }
 
 const surprises_to_be_erratic = 3
+
+// What varies in one place, as a timestamp does, has nearly always shown itself in this many runs.
+const early_runs = 20
+const late_runs_to_wander = 3
 
 pub fn Baseline.new(take reference: Output) -> Baseline {
   claim result.varying.size == 0 and result.others.is_empty()
   claim identical(result.reference, old reference)
 
-  Baseline { reference, varying: Set(), surprises: Map(), others: proof_only([]) }
+  Baseline {
+    reference,
+    varying: Set(),
+    surprises: Map(),
+    wanderings: Map(),
+    others: proof_only([]),
+  }
 }
 
 pub fn Baseline.learn(edit self, healthy: Output) {
@@ -45,6 +61,15 @@ pub fn Baseline.learn(edit self, healthy: Output) {
     @surprises_in(subject) == min(before + Int(is_surprise), Int.max_value())
   }
 
+  // A late run counts once against a check, and only if it fails that where none had before.
+  claim every family: Family {
+    before = (old self).wanderings_of(family)
+    is_new = old @run_count >= 20
+      and differences(@reference, healthy)
+        .any(one => not (old @varying).has(one.aspect) and is_in(one.aspect, family))
+    before <= @wanderings_of(family) <= before + Int(is_new)
+  }
+
   // So callers can tell by the size that nothing was learned.
   claim if @varying.size == old @varying.size {
     every aspect in @varying { (old @varying).has(aspect) }
@@ -63,9 +88,43 @@ pub fn Baseline.learn(edit self, healthy: Output) {
     }
   }
 
+  if @run_count >= early_runs {
+    families = newly_varying(found, @varying, @wanderings)
+    count_each(edit @wanderings, families)
+  }
+
   add_aspects(edit @varying, found)
   count_each(edit @surprises, surprising)
+  @run_count += 1
   @others = proof_only(@others + [healthy])
+}
+
+spec fn is_in(aspect: Aspect, family: Family) -> Bool {
+  aspect.family() == family or aspect.family_across_files() == family
+}
+
+// A file only counts against files in general once, so that one noisy log says nothing of the rest.
+fn newly_varying(
+  found: [Difference],
+  varying: Set<Aspect>,
+  wanderings: Map<Family, Int>,
+) -> Set<Family> {
+  claim every family in result {
+    found.any(one => not varying.has(one.aspect) and is_in(one.aspect, family))
+  }
+
+  var families = Set<Family>()
+  for one in found {
+    if varying.has(one.aspect) { continue }
+    own = one.aspect.family()
+    if not wanderings.has(own) and one.aspect.family_across_files() is some(wider) {
+      families.add(wider)
+    }
+
+    families.add(own)
+  }
+
+  families
 }
 
 fn add_aspects(edit aspects: Set<Aspect>, found: [Difference]) {
@@ -78,21 +137,23 @@ fn add_aspects(edit aspects: Set<Aspect>, found: [Difference]) {
   for one in found { aspects.add(one.aspect) }
 }
 
-fn count_each(edit counts: Map<Subject, Int>, subjects: Set<Subject>) {
-  claim every subject: Subject {
-    (counts.get(subject) else 0)
-      == min(((old counts).get(subject) else 0) + Int(subjects.has(subject)), Int.max_value())
+fn count_each<K: Key + Copy>(edit counts: Map<K, Int>, keys: Set<K>) {
+  from keys
+
+  claim every key: K {
+    (counts.get(key) else 0)
+      == min(((old counts).get(key) else 0) + Int(keys.has(key)), Int.max_value())
   }
 
-  for subject in subjects {
-    invariant every other: Subject {
+  for key in keys {
+    invariant every other: K {
       (counts.get(other) else 0) == min(
-        ((old counts).get(other) else 0) + Int(subjects.has(other) and not _rest.has(other)),
+        ((old counts).get(other) else 0) + Int(keys.has(other) and not _rest.has(other)),
         Int.max_value(),
       )
     }
 
-    counts.increment(subject)
+    counts.increment(key)
   }
 }
 
@@ -110,6 +171,16 @@ pub fn Baseline.erratic(self) -> Set<Subject> {
   claim every subject: Subject { result.has(subject) == (@surprises_in(subject) >= 3) }
 
   Set.of(@surprises.keys().filter(subject => @surprises[subject] >= surprises_to_be_erratic))
+}
+
+pub spec fn Baseline.wanderings_of(self, family: Family) -> Int { @wanderings.get(family) else 0 }
+
+// Returns the checks that healthy runs keep failing in new places, as happens if a few of many
+// timings are slow in each run. No number of healthy runs would show all of those places.
+pub fn Baseline.wandering(self) -> Set<Family> {
+  claim every family: Family { result.has(family) == (@wanderings_of(family) >= 3) }
+
+  Set.of(@wanderings.keys().filter(family => @wanderings[family] >= late_runs_to_wander))
 }
 
 pub spec fn Baseline.is_steady(self, aspect: Aspect) -> Bool {

@@ -42,6 +42,30 @@ pub fn Aspect.is_conclusive(self) -> Bool {
 
 pub fn Aspect.is_line_tally(self) -> Bool { @property is :contents(:line_tally, _) }
 
+// The aspects that one check looks at, wherever they are in a subject. With no subject, that's in
+// any of the files.
+pub data Family { subject: Subject?, property: Property }
+
+pub fn Aspect.family(self) -> Family {
+  Family { subject: @subject, property: @property.anywhere() }
+}
+
+pub fn Aspect.family_across_files(self) -> Family? {
+  if @subject is :entry(_) {
+    Family { subject: none, property: @property.anywhere() }
+  } else {
+    none
+  }
+}
+
+pub fn Aspect.is_among(self, families: Set<Family>) -> Bool {
+  families.has(@family()) or (@family_across_files() is some(wider) and families.has(wider))
+}
+
+fn Property.anywhere(self) -> Property {
+  if self is :contents(check, _) { :contents(check, 0) } else { self }
+}
+
 pub fn Subject.label(self) -> Text {
   match self {
     :stdout => "standard output"

@@ -44,6 +44,7 @@ pub type Sweep {
 
 spec fn is_faithful(trial: Trial, baseline: Baseline) -> Bool {
   (every subject in trial.erratic { baseline.surprises_in(subject) >= 3 })
+    and (every family in trial.wandering { baseline.wanderings_of(family) >= 3 })
     and trial.attempts.all(
       attempt => attempt.origin.limit == trial.limit and is_true_record(attempt, baseline)
     )
@@ -153,6 +154,8 @@ spec fn Sweep.is_plainly_damaged(self, made: Run, aspect: Aspect) -> Bool {
   made.ending is :exited(0)
     and outputs.is_damaged_in(@baseline.reference, made.output, aspect)
     and @baseline.is_steady(aspect)
+    and @baseline.wanderings_of(aspect.family()) < 3
+    and (aspect.family_across_files() is not some(wider) or @baseline.wanderings_of(wider) < 3)
     and (aspect.property is :contents(:line_count | :word_tally | :block, _)
       or (aspect.property is :contents(:line_tally, _)
         and @baseline.surprises_in(aspect.subject) < 3))
@@ -311,10 +314,16 @@ fn Sweep.add_healthy(edit self, made: Run) {
     every attempt in trial.attempts { has_steady_damage(attempt.origin, @baseline) }
   }
 
+  prove every trial in @trials {
+    every family in trial.wandering { @baseline.wanderings_of(family) >= 3 }
+  }
+
   if @baseline.varying.size == known { return }
+  wandering = @baseline.wandering()
   for edit trial in @trials {
     trial.excuse(@baseline.varying)
     trial.erratic = @baseline.erratic()
+    trial.wandering = wandering
   }
 }
 
@@ -405,7 +414,7 @@ fn Sweep.try_limit<E>(edit self, limit: Int, run: fn(Request) -> Run fails E) ->
   claim if succeeds { limits_of(@trials) == limits_of(old @trials) + [limit] }
 
   at = @trials.size
-  @trials.push(Trial { limit, erratic: @baseline.erratic() })
+  @trials.push(Trial { limit, erratic: @baseline.erratic(), wandering: @baseline.wandering() })
   while @is_open(at) { @advance(at, run) }
   @trials[at].times(:worked) == @trials[at].attempts.size
 }

@@ -1,5 +1,5 @@
 import random
-import ./helpers { printing }
+import ./helpers { printing, with_files }
 import ./outputs { Entry, Output }
 import ./runs { Outcome }
 
@@ -313,4 +313,19 @@ test "wherever chance differences fall, they aren't blamed, and steady damage am
 
   expect sweep.limits(:worked) == [10, 9, 8, 7, 6, 5, 4]
   expect sweep.trials[7].finding(:false_success)?.is_unconfirmed() == false
+}
+
+test "damage that moves is still confirmed, beside a clock and a log that never settles" {
+  var rng = random.new(each(1, 2)), count = 0
+  sweep = perform(plan, request => {
+    count += 1
+    struck = if request.limit == 3 { count % 20 } else { -1 }
+    rows = List.filled_by(20, row => "size {if row == struck { 0 } else { 1000 + row }}\n")
+    log = List.filled_by(300, job => if rng.below(100) == 0 { "slow\n" } else { "job{job}\n" })
+    files = [("log", log.join("")), ("sizes", "at 10:{count / 30}\n{rows.join("")}")]
+    Run { output: with_files(files.map(((name, text)) => (name[..], text[..]))) }
+  })
+
+  expect sweep.limits(:worked) == [6, 5, 4]
+  expect sweep.trials[3].finding(:false_success)?.is_unconfirmed() == false
 }

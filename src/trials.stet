@@ -1,10 +1,13 @@
 // All the runs at one limit, and what they show together.
 import ./contents { Check }
-import ./outputs { Aspect, Difference, Subject }
+import ./outputs { Aspect, Difference, Family, Subject }
 import ./runs { Ending, Outcome, Run }
 
 pub const sightings_to_confirm = 3
 pub const max_attempts = 10
+
+// With thousands of places to fall in, a chance difference can hit one of them three times in ten.
+const sightings_if_wandering = 5
 
 // What's kept of one run. `differences` has those that no healthy run has shown so far.
 pub data Attempt {
@@ -80,8 +83,14 @@ pub fn Attempt.abridge(edit self) {
   @differences = kept
 }
 
-// `erratic` has the streams and files in which a line may be repeated by chance.
-pub data Trial { limit: Int, attempts: List<Attempt> = [], erratic: Set<Subject> = Set() }
+// `erratic` has the streams and files in which a line may be repeated by chance, and `wandering`
+// has the checks that may fail anywhere by chance.
+pub data Trial {
+  limit: Int,
+  attempts: List<Attempt> = [],
+  erratic: Set<Subject> = Set(),
+  wandering: Set<Family> = Set(),
+}
 
 // An outcome that `times` of a limit's runs had. The differences in `example` are all damage.
 pub data Finding { limit: Int, outcome: Outcome, times: Int, out_of: Int, example: Attempt }
@@ -98,11 +107,13 @@ spec fn Trial.sightings(self, aspect: Aspect) -> Int {
 
 // Whether a run's output counts as damaged, given the limit's other runs.
 pub spec fn Trial.is_damaged(self, attempt: Attempt) -> Bool {
-  attempt.differences.any(
-    one => one.aspect.is_conclusive()
+  attempt.differences.any(one => if one.aspect.is_among(@wandering) {
+    @sightings(one.aspect) >= 5
+  } else {
+    one.aspect.is_conclusive()
       or (one.aspect.property is :contents(:line_tally, _) and not @erratic.has(one.aspect.subject))
       or @sightings(one.aspect) >= 3
-  )
+  })
 }
 
 pub spec fn Trial.had(self, attempt: Attempt, outcome: Outcome) -> Bool {
@@ -149,9 +160,11 @@ spec fn Trial.is_indexed_by(self, index: [Set<Aspect>]) -> Bool {
 
 // A repeated line is only put down to chance where healthy runs keep repeating lines too.
 fn Trial.is_damage(self, aspect: Aspect, index: [Set<Aspect>]) -> Bool {
+  sightings = index.count(aspects => aspects.has(aspect))
+  if aspect.is_among(@wandering) { return sightings >= sightings_if_wandering }
   aspect.is_conclusive()
     or (aspect.is_line_tally() and not @erratic.has(aspect.subject))
-    or index.count(aspects => aspects.has(aspect)) >= sightings_to_confirm
+    or sightings >= sightings_to_confirm
 }
 
 // Returns the outcome of each run, in order.
@@ -198,7 +211,10 @@ pub fn Trial.finding(self, outcome: Outcome) -> Finding? {
 
   // A single success with damaged output is reported, and the limit is never said to have worked.
   claim every attempt in @attempts {
-    if attempt.ending is :exited(0) and attempt.differences.any(one => one.aspect.is_conclusive()) {
+    if attempt.ending is :exited(0)
+        and attempt.differences.any(
+          one => one.aspect.is_conclusive() and not one.aspect.is_among(@wandering)
+        ) {
       (outcome != :false_success or result is not none) and (outcome != :worked or result is none)
     }
   }
@@ -208,9 +224,25 @@ pub fn Trial.finding(self, outcome: Outcome) -> Finding? {
     every one in attempt.differences {
       if attempt.ending is :exited(0)
           and one.aspect.property is :contents(:line_tally, _)
-          and not @erratic.has(one.aspect.subject) {
+          and not @erratic.has(one.aspect.subject)
+          and not one.aspect.is_among(@wandering) {
         (outcome != :false_success or result is not none) and (outcome != :worked or result is none)
       }
+    }
+  }
+
+  // The same damage in five runs is reported, whatever healthy runs do elsewhere.
+  claim every attempt in @attempts {
+    if attempt.ending is :exited(0)
+        and attempt.differences.any(one => @sightings(one.aspect) >= 5) {
+      (outcome != :false_success or result is not none) and (outcome != :worked or result is none)
+    }
+  }
+
+  // And it takes that to blame the limit for what healthy runs keep doing in one place or another.
+  claim if result is some(found) {
+    every one in found.example.differences {
+      not one.aspect.is_among(@wandering) or @sightings(one.aspect) >= 5
     }
   }
 
@@ -292,7 +324,9 @@ pub fn Trial.excuse(edit self, varying: Set<Aspect>) {
   }
 
   // And nothing else changes.
-  claim @limit == old @limit and identical(@erratic, old @erratic)
+  claim @limit == old @limit
+    and identical(@erratic, old @erratic)
+    and identical(@wandering, old @wandering)
   claim every at, attempt in old @attempts {
     @attempts[at].ending == attempt.ending
       and identical(@attempts[at].origin, attempt.origin)
