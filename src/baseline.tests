@@ -194,3 +194,13 @@ test "a repeated line comes after all else that's wrong with its file" {
   expect baseline.unexplained(found).map(one => one.sentence())
     == ["f has mode 600 instead of 644", `f has more of "a"`]
 }
+
+test "a file with a process ID in its name still has to get its last name" {
+  baseline = learned_from([with_files([("out-1.csv", "ok")]), with_files([("out-2.csv", "ok")])])
+  expect not baseline.unexplained(with_files([("out-3.tmp", "ok")])).is_empty()
+}
+
+test "a file that's sometimes there doesn't excuse another that's left over" {
+  baseline = learned_from([with_files([]), with_files([("cache", "")])])
+  expect not baseline.unexplained(with_files([("part.tmp", "")])).is_empty()
+}
