@@ -204,3 +204,30 @@ test "a file that's sometimes there doesn't excuse another that's left over" {
   baseline = learned_from([with_files([]), with_files([("cache", "")])])
   expect not baseline.unexplained(with_files([("part.tmp", "")])).is_empty()
 }
+
+// A part of a path, as in "logs/out-17.csv".
+type Part = logs | out | csv | tmp | serial
+
+fn path_of(parts: [Part; 4], run: Int) -> Text {
+  words: List<Text> = parts.map(part => if part is :serial { "{run}" } else { copy part.name })
+  "{words[0]}/{words[1]}-{words[2]}.{words[3]}"
+}
+
+fn folder_with(paths: [Text]) -> Output { with_files(paths.map(path => (path[..], "ok"))) }
+
+test "a name is accepted just when it differs in no part but those that vary" (
+  wanted: [Part; 4],
+  made: [Part; 4],
+) {
+  baseline = learned_from([folder_with([path_of(wanted, 1)]), folder_with([path_of(wanted, 2)])])
+  is_wrong = any at in 0..4 { wanted[at] != :serial and made[at] != wanted[at] }
+  expect baseline.unexplained(folder_with([path_of(made, 3)])).is_empty() == not is_wrong
+}
+
+test "a leftover is accepted just when a healthy run left one like it" (
+  optional: List<[Part; 4]>,
+  left: [Part; 4],
+) {
+  baseline = learned_from([with_files([]), folder_with(optional.map(parts => path_of(parts, 1)))])
+  expect baseline.unexplained(folder_with([path_of(left, 2)])).is_empty() == optional.has(left)
+}
