@@ -26,7 +26,9 @@
 - Damage that doesn't repeat is reported as unconfirmed, so the limit is neither said to work nor
   blamed.
 - Standard error may gain text, but may not lose words that every healthy run printed.
-- A file that's left over is damage.
+- A file that's left over is damage. If healthy runs leave some too, it counts when three runs at a
+  limit leave one that's named like none of theirs. Parts of a name that have a digit all look alike.
+- In a path that varies, the parts that don't still have to match. Parts end at `/`, `.`, `-` and `_`.
 - A repeated line is only named if there's nothing else to show for its stream or file, and it's the
   one that came first in the first healthy run. Repeats are looked for in standard output even if
   that isn't text.

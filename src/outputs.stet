@@ -21,7 +21,15 @@ pub fn Output.largest_file(self) -> Size {
 // An entry goes by its path in the expected output, whatever another run named it.
 pub type Subject = stdout | stderr | entry(Text) | folder
 
-pub type Property = presence | name | kind | mode | extra_entries | contents(Check, at: Int)
+pub type Property =
+  | presence
+  | name
+  | name_part(at: Int)
+  | kind
+  | mode
+  | extra_entries
+  | extra_entry(pattern: Text)  // A random name may upset this, so it has to repeat to count.
+  | contents(Check, at: Int)
 
 // One thing about an output that either varies between healthy runs or doesn't.
 pub data Aspect { subject: Subject, property: Property }
@@ -32,12 +40,16 @@ pub data Difference { aspect: Aspect, detail: Text, is_harmless: Bool = false }
 // Whether one run that differs in this is enough to show damage.
 pub fn Aspect.is_conclusive(self) -> Bool {
   claim if @property is :presence | :name | :kind | :contents(:bytes, _) { result }
-  claim if @property is :mode | :extra_entries { result }
+  claim if @property is :name_part(_) | :mode | :extra_entries { result }
   claim if @property is :contents(:emptied | :length | :block | :line_count | :word_tally, _) {
     result
   }
 
-  if @property is :contents(check, _) { check.conclusive } else { true }
+  match @property {
+    :contents(check, _) => check.conclusive
+    :extra_entry(_) => false
+    else => true
+  }
 }
 
 pub fn Aspect.is_line_tally(self) -> Bool { @property is :contents(:line_tally, _) }
@@ -63,7 +75,12 @@ pub fn Aspect.is_among(self, families: Set<Family>) -> Bool {
 }
 
 fn Property.anywhere(self) -> Property {
-  if self is :contents(check, _) { :contents(check, 0) } else { self }
+  match self {
+    :name_part(_) => :name_part(0)
+    :extra_entry(_) => :extra_entry("")
+    :contents(check, _) => :contents(check, 0)
+    else => self
+  }
 }
 
 pub fn Subject.label(self) -> Text {
@@ -152,11 +169,36 @@ pub fn differences(expected: Output, found: Output) -> List<Difference> {
     all.append(entry_differences(path, entry, found, renames))
   }
 
-  if renames.unmatched.first() is some(path) {
-    all.push(difference(:folder, :extra_entries, "has {path} left over"))
+  all.append(leftover_differences(renames.unmatched))
+  all
+}
+
+// Even if healthy runs leave some files over, one that's named like none of those is damage.
+fn leftover_differences(paths: [Text]) -> List<Difference> {
+  claim every one in result { one.aspect.subject == :folder }
+
+  first = paths.first() else return []
+  var all: List<Difference> = [difference(:folder, :extra_entries, "has {first} left over")]
+  var patterns = Set<Text>()
+  for path in paths {
+    pattern = pattern_of(path)
+    if patterns.add(pattern) {
+      all.push(difference(:folder, :extra_entry(pattern), "has {path} left over"))
+    }
   }
 
   all
+}
+
+const name_separators = ascii_set("/.-_")
+
+fn name_parts(path: Str) -> List<Str> { path.split_in(name_separators).list() }
+
+// A part with a digit in it may be a process ID or a time, so all such parts look alike.
+fn pattern_of(path: Str) -> Text {
+  name_parts(path)
+    .map(part => if part.bytes.any(byte => byte.is_digit()) { "#" } else { part })
+    .join("/")
 }
 
 fn stream_differences(expected: Output, found: Output) -> List<Difference> {
@@ -215,10 +257,27 @@ fn entry_differences(
   if found.entries.get(path) is some(other) { return compare_entries(subject, expected, other) }
   new_path = renames.new_paths.get(path) else return [difference(subject, :presence, "is missing")]
   renamed = found.entries.get(new_path) else panic("a new path is one of those found")
-  var all: List<Difference> = [
-    difference(subject, :name, "is missing, and {new_path} is there instead"),
-  ]
+  var all = name_differences(path, new_path)
   all.append(compare_entries(subject, expected, renamed))
+  all
+}
+
+// A process ID in a name upsets only its own part, so the folder and the extension are still
+// checked.
+fn name_differences(path: Text, new_path: Str) -> List<Difference> {
+  claim reports(result, :entry(path), :name)
+  claim every one in result { one.aspect.subject == :entry(path) }
+
+  detail = "is missing, and {new_path} is there instead"
+  var all: List<Difference> = [difference(:entry(path), :name, detail)]
+  expected = name_parts(path)
+  found = name_parts(new_path)
+  for at in 0..max(expected.size, found.size) {
+    if expected.get(at) != found.get(at) {
+      all.push(difference(:entry(path), :name_part(at), detail))
+    }
+  }
+
   all
 }
 

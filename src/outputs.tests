@@ -1,7 +1,11 @@
 import ./helpers { printing, with_files }
 
+// Several checks of one name have the same sentence, which a report only gives once.
 fn sentences(expected: Output, found: Output) -> List<Text> {
-  differences(expected, found).filter(one => not one.is_harmless).map(one => one.sentence())
+  var all =
+    differences(expected, found).filter(one => not one.is_harmless).map(one => one.sentence())
+  all.dedup()
+  all
 }
 
 test "missing and leftover files are differences" {
