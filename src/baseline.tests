@@ -231,3 +231,7 @@ test "a leftover is accepted just when a healthy run left one like it" (
   baseline = learned_from([with_files([]), folder_with(optional.map(parts => path_of(parts, 1)))])
   expect baseline.unexplained(folder_with([path_of(left, 2)])).is_empty() == optional.has(left)
 }
+
+test "rows have to keep their order after any amount of progress" {
+  expect not accepts(["tick\na\nb\n", "tick\ntick\na\nb\n"], "tick\ntick\nb\na\n")
+}
