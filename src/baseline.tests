@@ -235,3 +235,29 @@ test "a leftover is accepted just when a healthy run left one like it" (
 test "rows have to keep their order after any amount of progress" {
   expect not accepts(["tick\na\nb\n", "tick\ntick\na\nb\n"], "tick\ntick\nb\na\n")
 }
+
+// A row of a report, its rank in the run that's judged, and how many lines of progress precede it
+// in two healthy runs and then in that one.
+data Row { rank: Digit, ticks: [Digit; 3] }
+
+fn rows_text(rows: [Row], order: [Int], run: Int) -> Text {
+  List
+    .filled_by(rows.size, at => "{"tick\n".repeat(rows[at].ticks[run])}row {order[at]}\n")
+    .join("")
+}
+
+test "any change to the order of steady rows is seen, whatever comes between them" (
+  rows: List<Row>,
+  is_file: Bool,
+) {
+  steady = List.filled_by(rows.size, at => at)
+  judged = steady.sorted_by(at => rows[at].rank)
+  all = List.filled_by(3, run => {
+    text = rows_text(rows, if run == 2 { judged } else { steady }, run)
+    if is_file { with_files([("rows", text)]) } else { printing(text) }
+  })
+
+  if judged != steady {
+    expect not learned_from(all[..2]).unexplained(all[2]).is_empty()
+  }
+}
