@@ -92,7 +92,8 @@ lines, as when a process ID matches one of a list of numbers, the same line has 
 three runs at a limit.
 
 A lost line is reported at once if that changes a steady number of lines, or if a steady word went
-with it. Otherwise it has to be lost in three runs at a limit.
+with it. Otherwise it has to be lost in three runs at a limit. A change to the order of lines also
+has to be seen in three.
 
 Variation may wander, as when a few of many timings are slow in each run. If three healthy runs after
 the twentieth each show one kind of difference in a new place, that kind only counts when five runs

@@ -17,6 +17,7 @@ pub table Check   | conclusive: Bool {
   word_tally      | true   // how often a word appears, wherever that is
   lost_word       | false  // the same, if it's less often
   lost_line       | false
+  line_order      | false  // of the lines that both versions have just once
   last_break      | false  // whether the text ends with a line break
   word_in_place   | false
   number_in_place | false  // a word with digits has become one with none
@@ -213,6 +214,12 @@ fn text_changes(expected: [u8], found: [u8]) -> List<Change> {
 
   all.append(tally_changes(expected_words, found_words))
   all.append(length_changes(expected_words.size, found_words.size, "word"))
+  if first_reversal(expected_lines, found_lines) is some((earlier, later)) {
+    detail =
+      "has {quoted_line(expected_lines[later])} before {quoted_line(expected_lines[earlier])}"
+    all.push(Change { check: :line_order, detail })
+  }
+
   all
 }
 
@@ -290,6 +297,34 @@ fn changes_in_place(expected_lines: [[u8]], found_lines: [[u8]]) -> List<Change>
   }
 
   all
+}
+
+// Returns the places in `expected` of two lines that `found` has the other way round.
+fn first_reversal(expected: [[u8]], found: [[u8]]) -> (Size, Size)? {
+  found_places = only_places(found)
+  var previous: (Size, Size)? = none
+  for line, place in only_places(expected) {
+    at = place else continue
+    some(some(found_at)) = found_places.get(line) else continue
+    if previous is some((earlier, found_earlier)) and found_at < found_earlier {
+      return (earlier, at)
+    }
+
+    previous = (at, found_at)
+  }
+
+  none
+}
+
+// Gives each line's place, or none if it has several.
+fn only_places(lines: [[u8]]) -> Map<[u8], Size?> {
+  var places = Map<[u8], Size?>()
+  for at, line in lines {
+    edit place = places.get_or_insert(line, at)
+    if place != at { place = none }
+  }
+
+  places
 }
 
 fn lost_lines(expected: [[u8]], found: [[u8]]) -> List<Change> {
