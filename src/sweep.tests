@@ -329,3 +329,18 @@ test "damage that moves is still confirmed, beside a clock and a log that never 
   expect sweep.limits(:worked) == [6, 5, 4]
   expect sweep.trials[3].finding(:false_success)?.is_unconfirmed() == false
 }
+
+// Each of `jobs` lines has a timing, and the last line has its numbers swapped if it's damaged.
+fn timings_then_totals(jobs: Int, odds: Int, is_damaged: Bool, edit rng: random.Rng) -> Run {
+  lines = List.filled_by(jobs, _ => if rng.below(odds) == 0 { "1ms\n" } else { "0ms\n" })
+  prints("{lines.join("")}{rng.below(1 << 40)} {if is_damaged { "2 1" } else { "1 2" }}\n")
+}
+
+test "hundreds of slow timings in each run don't hide the damage after them" {
+  var rng = random.new(1)
+  sweep = perform(Plan { ..plan, top: :given(3) }, request => {
+    timings_then_totals(30_000, 50, request.limit == 3, edit rng)
+  })
+
+  expect sweep.limits(:false_success) == [3]
+}
