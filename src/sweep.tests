@@ -344,3 +344,26 @@ test "hundreds of slow timings in each run don't hide the damage after them" {
 
   expect sweep.limits(:false_success) == [3]
 }
+
+test "steady damage is confirmed wherever it lies among chance differences of its kind" {
+  size = 16_000
+  struck = each(0, size / 2, size - 1)
+  has_progress = each(false, true)  // Then lines can't be compared in place.
+  var rng = random.new(1), count = 0
+  sweep = perform(Plan { ..plan, top: :given(3) }, request => {
+    count += 1
+    rows = List.filled_by(size, row => {
+      is_swapped = if row == struck { request.limit == 3 } else { rng.below(40) == 0 }
+      if is_swapped { "b a {row}\n" } else { "a b {row}\n" }
+    })
+
+    prints("{count}.\n{"tick\n".repeat(if has_progress { count } else { 0 })}{rows.join("")}")
+  })
+
+  expect sweep.limits(:false_success) == [3]
+  found = sweep.findings()[0]
+  expect not found.is_unconfirmed()
+  expect found.example.differences.all(
+    one => one.detail.contains("line {struck + 2}") or one.detail.contains("a b {struck}\"")
+  )
+}
