@@ -36,8 +36,8 @@
   healthy runs do so too.
 - A limit with a flaw is rerun until that has been seen three times, or for ten runs in all. It's
   listed under each flaw that it showed, and then under no harmless outcome.
-- Only the first 200 differences of a kind are kept for each stream or file of a run. If later
-  healthy runs excuse all that were kept, the limit is tried again, within its ten runs.
+- If later healthy runs excuse all the differences that were kept of a run with too many, the limit
+  is tried again, within its ten runs.
 - A healthy run that fails ends the test with no report, even midway. Healthy runs get five minutes,
   unless `--timeout` is given.
 - "Never started" means that the program couldn't be executed, or that it exited with 127 and the

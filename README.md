@@ -102,8 +102,9 @@ new places were in three different ones.
 
 A suspect run is repeated, with a healthy run after each try. Anything that those show to vary is
 excused at every limit. A false success only stands against at least 20 healthy runs, or 100 if
-output varies or the damage comes and goes. Only a run's first 200 differences of a kind are kept,
-so damage can be missed in a run that has that many chance differences ahead of it.
+output varies or the damage comes and goes. A run keeps its first 200 differences of a kind, and
+200 more that the limited run before it had among its first 100,000. So behind that many chance
+differences, damage can be missed, above all if it comes and goes.
 
 ## What's proved
 
@@ -128,7 +129,7 @@ wander. Those that do are reported just when five runs at a limit have the same 
 - A finished sweep has tried every limit from its highest down to `--to`. Each limited run is on
   record once, with its own ending, under the limit that it was given.
 - A run's record has just those of its differences that no healthy run has shown, unless it's marked
-  as abridged. Abridging keeps the first 200 of each kind.
+  as abridged. Abridging keeps at least the first 200 of each kind.
 - Every limit that was tried is listed: under each flaw that it showed, or else under each harmless
   outcome. So a run that hung or died of a signal is always listed as hung or crashed.
 - A failure with one of the three kinds of crash line is never called honest.

@@ -3,7 +3,7 @@ import system
 import ./baseline { Baseline }
 import ./outputs { Aspect, Difference }
 import ./runs { Outcome, Run }
-import ./trials { Attempt, Finding, Origin, Trial, are_alike, is_from }
+import ./trials { Attempt, Finding, Origin, Trial, are_alike, aspects_of, is_from }
 
 const first_probe = 64
 const healthy_timeout = 5m
@@ -13,6 +13,9 @@ const timeout_factor = 10
 // A file that outgrows every healthy one by this much is plainly different, and may not fit in
 // memory.
 const spare_file_bytes = 16 << 20
+
+// To remember every difference of a badly damaged run would double the memory that it takes.
+const max_remembered_aspects = 100_000
 
 // How many healthy runs have to agree before a false success is reported. It takes more if chance
 // is at work, because healthy output varies or only some of the limit's runs were damaged.
@@ -37,6 +40,8 @@ pub type Sweep {
   slowest: Duration,
   largest_file: Size,
   latest_limit: Int? = none,
+  // in which that limited run differed, before it was abridged
+  latest_aspects: Set<Aspect> = Set(),
   pub readonly trials: List<Trial> = [],
 }
   claim @healthy_runs == 1 + @baseline.others.size
@@ -488,7 +493,7 @@ fn Sweep.attempt<E>(edit self, at: Int, run: fn(Request) -> Run fails E) {
   if @trials[at].is_suspect() { @learn(run) }
 
   // This comes last, so that what that run has excused can't crowd out real damage.
-  @abridge(at)
+  @abridge_latest(at)
 }
 
 fn Sweep.add_limited(edit self, at: Int, made: Run) {
@@ -511,21 +516,23 @@ fn Sweep.add_limited(edit self, at: Int, made: Run) {
   })
 }
 
-fn Sweep.abridge(edit self, at: Int) {
+fn Sweep.abridge_latest(edit self, at: Int) {
   claim has_same_runs(@trials, old @trials)
 
-  for edit attempt in @trials[at].attempts {
-    spec whole = attempt
-    prove is_true_record(whole, @baseline)
-    attempt.abridge()
-    prove every one in attempt.origin.differences {
-      if is_crowded_out(one, whole, @baseline) { is_crowded_out(one, attempt, @baseline) }
-    }
-
-    prove every one in whole.differences {
-      attempt.differences.has(one) or is_crowded_out(one, attempt, @baseline)
-    }
-
-    prove is_true_record(attempt, @baseline)
+  latest = @trials[at].attempts.size - 1
+  edit attempt = @trials[at].attempts[latest]
+  aspects = aspects_of(attempt.differences.first_items(max_remembered_aspects))
+  earlier = replace(edit @latest_aspects, aspects)
+  spec whole = attempt
+  prove is_true_record(whole, @baseline)
+  attempt.abridge(earlier)
+  prove every one in attempt.origin.differences {
+    if is_crowded_out(one, whole, @baseline) { is_crowded_out(one, attempt, @baseline) }
   }
+
+  prove every one in whole.differences {
+    attempt.differences.has(one) or is_crowded_out(one, attempt, @baseline)
+  }
+
+  prove is_true_record(attempt, @baseline)
 }

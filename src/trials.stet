@@ -32,46 +32,61 @@ pub spec fn are_alike(one: Difference, other: Difference) -> Bool {
   other.aspect.property is :contents(check, _) and is_from(one, other.aspect.subject, check)
 }
 
-// The differences that have fewer than 200 like them ahead of them.
-pub spec fn first_of_each_kind(all: [Difference]) -> [Difference] {
+// Differences compete to be kept if they have the same subject and check, and either both or
+// neither are in `earlier`.
+spec fn is_in_group(one: Difference, group: (Subject, Check, Bool), earlier: Set<Aspect>) -> Bool {
+  is_from(one, group.0, group.1) and earlier.has(one.aspect) == group.2
+}
+
+spec fn are_rivals(one: Difference, other: Difference, earlier: Set<Aspect>) -> Bool {
+  other.aspect.property is :contents(check, _)
+    and is_in_group(one, (other.aspect.subject, check, earlier.has(other.aspect)), earlier)
+}
+
+// The differences that have fewer than 200 rivals ahead of them.
+spec fn first_of_each_kind(all: [Difference], earlier: Set<Aspect>) -> [Difference] {
   claim every one in result { all.has(one) }
   claim every one in all {
-    result.has(one) or result.count(other => are_alike(other, one)) >= 200
+    result.has(one) or result.count(other => are_rivals(other, one, earlier)) >= 200
   }
 
   last = all.last() else return []
-  before = first_of_each_kind(all[..all.size - 1])
-  if before.count(one => are_alike(one, last)) < 200 { before + [last] } else { before }
+  before = first_of_each_kind(all[..all.size - 1], earlier)
+  if before.count(one => are_rivals(one, last, earlier)) < 200 { before + [last] } else { before }
+}
+
+pub fn aspects_of(differences: [Difference]) -> Set<Aspect> {
+  Set.of(differences.map(one => one.aspect))
 }
 
 // A million missing lines say no more than the first few hundred do, and take far more memory.
-pub fn Attempt.abridge(edit self) {
+// `earlier` has the aspects in which the run before differed. Chance seldom strikes the same place
+// twice, so there's separate room for those.
+pub fn Attempt.abridge(edit self, earlier: Set<Aspect>) {
   claim @ending == old @ending and @message == old @message and identical(@origin, old @origin)
-  claim @differences == first_of_each_kind(old @differences)
+  claim @differences == first_of_each_kind(old @differences, earlier)
   claim @is_abridged == (old @is_abridged or @differences != old @differences)
 
-  // No kind of damage to any stream or file is lost.
+  // No kind of damage to any stream or file is lost, and nothing new crowds out what has recurred.
   claim every one in old @differences {
-    @differences.has(one) or @differences.count(other => are_alike(other, one)) >= 200
+    @differences.has(one) or @differences.count(other => are_rivals(other, one, earlier)) >= 200
   }
 
   claim every one in old @differences {
     @differences.has(one) or (@is_abridged and @differences.any(other => are_alike(other, one)))
   }
 
-  var counts = Map<(Subject, Check), Int>(), kept = List<Difference>()
+  var counts = Map<(Subject, Check, Bool), Int>(), kept = List<Difference>()
   for at, one in @differences {
-    invariant kept == first_of_each_kind(@differences[..at])
+    invariant kept == first_of_each_kind(@differences[..at], earlier)
     invariant kept.size <= at and (kept.size < at or kept == @differences[..at])
-    invariant every subject: Subject {
-      every check: Check {
-        (counts.get((subject, check)) else 0) == kept.count(other => is_from(other, subject, check))
-          and (counts.get((subject, check)) else 0) <= 200
-      }
+    invariant every group: (Subject, Check, Bool) {
+      (counts.get(group) else 0) == kept.count(other => is_in_group(other, group, earlier))
+        and (counts.get(group) else 0) <= 200
     }
 
     if one.aspect.property is :contents(check, _) {
-      edit count = counts.get_or_insert((one.aspect.subject, check), 0)
+      edit count = counts.get_or_insert((one.aspect.subject, check, earlier.has(one.aspect)), 0)
       if count == max_kept_per_check { continue }
       count += 1
     }
@@ -149,7 +164,7 @@ pub spec fn Trial.bears_out(self, found: Finding) -> Bool {
 fn Trial.index(self) -> List<Set<Aspect>> {
   claim @is_indexed_by(result)
 
-  @attempts.map(attempt => Set.of(attempt.differences.map(one => one.aspect)))
+  @attempts.map(attempt => aspects_of(attempt.differences))
 }
 
 spec fn Trial.is_indexed_by(self, index: [Set<Aspect>]) -> Bool {
