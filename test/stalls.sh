@@ -65,6 +65,25 @@ for USE in 'read answer <&6' 'stty -echo <&6'; do
   expect_no_survivors
 done
 
+# A program may end its main thread and leave the work to the others.
+cat > threads.c <<'END'
+#include <fcntl.h>
+#include <pthread.h>
+#include <unistd.h>
+static void *work(void *unused) { sleep(100); return unused; }
+int main(void) {
+  pthread_t worker;
+  dup2(open("held", O_RDONLY), 7);
+  pthread_create(&worker, NULL, work, NULL);
+  pthread_exit(NULL);
+}
+END
+cc -pthread -o threads threads.c
+expect_exit 1 -s in --from 20 --to 20 --timeout 2s ./job 'exec "$HERE/threads"'
+grep -q 'threads (process [0-9]*) was sleeping' out || fail "the program isn't shown as alive"
+grep -q '7 -> .*/work/held$' out || fail "its open file isn't shown"
+expect_no_survivors
+
 # What a run leaves behind is stopped too.
 expect_exit 0 -s in --from 20 --to 19 ./job 'exit 1'
 expect_line 'Failed honestly: 20-19'
