@@ -40,3 +40,25 @@ test "a descriptor that closes meanwhile doesn't hide the others"
     == [Descriptor { number: 3, target: none }, Descriptor { number: 10, target: "/b" }]
   expect descriptors_of(8) is none
 }
+
+table State | letter: Str | is_alive: Bool {
+  running   | "R"         | true
+  blocked   | "D"         | true
+  traced    | "t"         | true
+  zombie    | "Z"         | false
+  dead      | "X"         | false
+}
+
+test "a process is alive just as long as any of its threads is" (first: State, others: List<State>)
+    with Fs, Disk, FileInfo, FileControl = FakeDisk.new() {
+  threads = [first] + others
+  for at, state in threads {
+    id = 7 + at
+    io.make_folders("/proc/7/task/{id}")
+    io.make_folders("/proc/{id}")
+    io.save("/proc/{id}/stat", "{id} (job) {state.letter} 1 7")
+  }
+
+  seen = Snapshot { status: process(7, parent: 1, group: 7), wait_channel: none, descriptors: none }
+  expect is_any_alive([seen]) == threads.any(state => state.is_alive)
+}
