@@ -18,16 +18,29 @@ pub data Status { pid: Int, name: Text, state: Text, parent: Int, group: Int }
 pub fn snapshot_run(leader: Int) -> List<Snapshot> {
   pids = numbers_in("/proc") else return []
   everyone = pids.filter_map(pid => status_of(pid))
-  members(everyone, leader, tester: Process.pid()).map(status => Snapshot {
-    status,
-    wait_channel: wait_channel_of(status.pid),
-    descriptors: descriptors_of(status.pid),
+  members(everyone, leader, tester: Process.pid()).map(status => {
+    thread = live_thread(status.pid) else status
+    Snapshot {
+      status: Status { ..status, state: thread.state },
+      wait_channel: wait_channel_of(thread.pid),
+      descriptors: descriptors_of(thread.pid),
+    }
   })
 }
 
 // A dead process that has yet to be reaped can do nothing more, so it doesn't count.
 pub fn is_any_alive(processes: [Snapshot]) -> Bool {
-  processes.any(one => status_of(one.status.pid) is some(now) and now.state is not "Z" | "X")
+  processes.any(one => live_thread(one.status.pid) is not none)
+}
+
+// Once its main thread has ended, /proc shows a process as dead and with nothing open, even if
+// other threads go on. Each of those has a folder of its own there, by its ID.
+fn live_thread(pid: Int) -> Status? {
+  for id in [pid] + (numbers_in("/proc/{pid}/task") else []) {
+    if status_of(id) is some(thread) and thread.state is not "Z" | "X" { return thread }
+  }
+
+  none
 }
 
 fn status_of(pid: Int) -> Status? { parse_status(try read_if_there("/proc/{pid}/stat")) }
