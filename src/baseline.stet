@@ -137,9 +137,7 @@ fn add_aspects(edit aspects: Set<Aspect>, found: [Difference]) {
   for one in found { aspects.add(one.aspect) }
 }
 
-fn count_each<K: Key + Copy>(edit counts: Map<K, Int>, keys: Set<K>) {
-  from keys
-
+fn count_each<K: Key + Copy + Owned>(edit counts: Map<K, Int>, keys: Set<K>) {
   claim every key: K {
     (counts.get(key) else 0)
       == min(((old counts).get(key) else 0) + Int(keys.has(key)), Int.max_value())

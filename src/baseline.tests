@@ -257,7 +257,27 @@ test "any change to the order of steady rows is seen, whatever comes between the
     if is_file { with_files([("rows", text)]) } else { printing(text) }
   })
 
-  if judged != steady {
+  places = steady.map(row => judged.find(row) else panic("every row is there"))
+  is_damaged = steady.any(row => {
+    has_moved = steady.any(other => (other < row) != (places[other] < places[row]))
+    has_moved and not is_passed_by_tick(rows, row)
+  })
+
+  if is_damaged {
     expect not learned_from(all[..2]).unexplained(all[2]).is_empty()
   }
+}
+
+// Whether each healthy run has one tick, on different sides of this row. Its order then varies.
+fn is_passed_by_tick(rows: [Row], at: Int) -> Bool {
+  before = rows[..at + 1]
+  rows.sum(row => Int(row.ticks[0])) == 1
+    and rows.sum(row => Int(row.ticks[1])) == 1
+    and before.sum(row => Int(row.ticks[0])) != before.sum(row => Int(row.ticks[1]))
+}
+
+test "a line that moves only excuses the order of those that it has passed" {
+  healthy = ["tick\na\nb\nc\nd\n", "a\nb\ntick\nc\nd\n", "cold\ntick\na\nb\nc\nd\n"]
+  expect accepts(healthy, "b\na\ntick\nc\nd\n")
+  expect not accepts(healthy, "cold\na\nb\ntick\nd\nc\n")
 }

@@ -17,7 +17,7 @@ pub table Check   | conclusive: Bool {
   word_tally      | true   // how often a word appears, wherever that is
   lost_word       | false  // the same, if it's less often
   lost_line       | false
-  line_order      | false  // of the lines that both versions have just once
+  line_order      | false  // whether a line has changed places with another
   last_break      | false  // whether the text ends with a line break
   word_in_place   | false
   number_in_place | false  // a word with digits has become one with none
@@ -214,12 +214,7 @@ fn text_changes(expected: [u8], found: [u8]) -> List<Change> {
 
   all.append(tally_changes(expected_words, found_words))
   all.append(length_changes(expected_words.size, found_words.size, "word"))
-  if first_reversal(expected_lines, found_lines) is some((earlier, later)) {
-    detail =
-      "has {quoted_line(expected_lines[later])} before {quoted_line(expected_lines[earlier])}"
-    all.push(Change { check: :line_order, detail })
-  }
-
+  all.append(order_changes(expected_lines, found_lines))
   all
 }
 
@@ -299,21 +294,35 @@ fn changes_in_place(expected_lines: [[u8]], found_lines: [[u8]]) -> List<Change>
   all
 }
 
-// Returns the places in `expected` of two lines that `found` has the other way round.
-fn first_reversal(expected: [[u8]], found: [[u8]]) -> (Size, Size)? {
-  found_places = only_places(found)
-  var previous: (Size, Size)? = none
-  for line, place in only_places(expected) {
-    at = place else continue
-    some(some(found_at)) = found_places.get(line) else continue
-    if previous is some((earlier, found_earlier)) and found_at < found_earlier {
-      return (earlier, at)
-    }
+// Where a line that both versions have just once is in each of them.
+data Placing { at: Size, found_at: Size }
 
-    previous = (at, found_at)
+// Finds each line that has passed another, or been passed.
+fn order_changes(expected: [[u8]], found: [[u8]]) -> List<Change> {
+  claim every change in result { change.check == :line_order }
+
+  found_places = only_places(found)
+  placings = only_places(expected)
+    .filter_map((line, at) => Placing { at: try at, found_at: try (try found_places.get(line)) })
+
+  // For each line, the one from there on that `found` has first.
+  var earliest = copy placings
+  for index in reverse 1..earliest.size {
+    if earliest[index].found_at < earliest[index - 1].found_at {
+      earliest[index - 1] = earliest[index]
+    }
   }
 
-  none
+  var all = List<Change>(), latest = placings.first() else return []
+  for index, one in placings {
+    if one.found_at > latest.found_at { latest = one }
+    if latest == one and earliest[index] == one { continue }
+    (ahead, behind) = if latest == one { (earliest[index], one) } else { (one, latest) }
+    detail = "has {quoted_line(expected[ahead.at])} before {quoted_line(expected[behind.at])}"
+    all.push(Change { check: :line_order, at: one.at, detail })
+  }
+
+  all
 }
 
 // Gives each line's place, or none if it has several.
