@@ -10,6 +10,14 @@
 - **May a line whose count varies go missing?** More of it is never blamed. But if the first healthy
   run had it least often, and a limited run has it less often still, that's reported as lost output,
   by rule 1. If another healthy run had it less often than the first, its loss is excused.
+- **Should a new line count where the number of lines varies?** Today it doesn't, so an error message
+  that lands in such output is missed, against rule 1. Catching it means remembering every line of
+  every healthy run. Blanks that move within a line that varies are missed too.
+- **Should the test stop if a finished command leaves a process that can't be killed?** Today that
+  gets a line on standard error, and the next run starts beside it. Rule 4 only speaks of hung runs.
+- **How long may a command's background work take?** Today it's killed after half a second, in healthy
+  runs too, so what it would write later is never compared. Waiting longer would slow every run of a
+  command that starts a daemon.
 
 ## Rules that must always hold
 1. If my command exits with 0 and its output is missing or damaged, I'm told.
@@ -49,12 +57,10 @@
 - A run that the terminal stops, for reading it or changing its modes, is listed as hung at once.
 - If a process of a hung run is still alive ten seconds after it was killed, the test ends with no
   report.
-- Processes that a command leaves behind get half a second to finish, and are then killed. If the
-  command ended by itself, one that can't be killed only gets a line on standard error.
+- Processes that a command leaves behind get half a second to finish, and are then killed.
 - A command gets /dev/null as its input, an empty TMPDIR of its own, and no core files.
-- A relative path to the program is looked for from the current folder, and then in the copy. A
-  program that's among the samples is run from the copy, however it's named. Arguments are passed as
-  they are, so one with an absolute path to a sample names the original.
+- A relative path to the program is looked for from the current folder, and then in the copy.
+- Arguments are passed as they are, so one with an absolute path to a sample names the original.
 - The copy keeps modes, modification times and links that stay inside it. Hard links become separate
   files. Samples with a pipe, a socket, a device or a link that may lead out are refused.
 - `--samples` can't name a link that's in the temporary folder and leads out of it.

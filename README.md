@@ -7,6 +7,7 @@ hangs, or claims success with damaged output. It needs Linux, /proc and `readlin
     tmp/fdlimit --samples samples/inputs sort -o sorted.txt a.txt b.txt
 
 Each run starts in a fresh copy of the samples folder, so name inputs and outputs relative to that.
+A program that's among the samples is run from the copy too.
 The command has to exit with 0 when it isn't limited. It isn't sandboxed, and what it writes outside
 the copy is neither reset nor compared. `--help` lists the options.
 
@@ -77,10 +78,10 @@ uncaught exception, for example, is an honest failure.
 
 ## How output is judged
 
-Standard output and every file are compared with the first healthy run's. Whatever was the same in
+Standard output and every file are compared with the first healthy run's. One that was the same in
 all healthy runs has to match byte for byte. Where something varies, such as a timestamp, the order
-of lines or a file's name, only that is ignored, and the words, lines and blocks around it are still
-checked. A wrong value in a part that varies can't be seen.
+of lines or a part of a file's name, the words, lines and blocks around it are still checked. A wrong
+value in a part that varies can't be seen, and nor can a change to the blanks in a line that varies.
 
 A line that appears equally often in every healthy run's standard output or text file has to appear
 just that often, whatever else varies there. A line whose count varies may appear more often, and
@@ -92,8 +93,8 @@ lines, as when a process ID matches one of a list of numbers, the same line has 
 three runs at a limit.
 
 A lost line is reported at once if that changes a steady number of lines, or if a steady word went
-with it. Otherwise it has to be lost in three runs at a limit. A change to the order of lines also
-has to be seen in three.
+with it. Otherwise it has to be lost in three runs at a limit. A line that's out of order also has to
+be seen in three, and is excused if it has ever changed places with another in a healthy run.
 
 Variation may wander, as when a few of many timings are slow in each run. If three healthy runs after
 the twentieth each show one kind of difference in a new place, that kind only counts when five runs
@@ -126,6 +127,7 @@ from. They're about calls that return, so they don't rule out a panic or show th
 
 Where these say that one run is enough to show damage, that's for kinds of difference that don't
 wander. Those that do are reported just when five runs at a limit have the same one.
+
 - A finished sweep has tried every limit from its highest down to `--to`. Each limited run is on
   record once, with its own ending, under the limit that it was given.
 - A run's record has just those of its differences that no healthy run has shown, unless it's marked
@@ -150,22 +152,24 @@ wander. Those that do are reported just when five runs at a limit have the same 
   with both the soft and the hard limit that the sweep chose, and as a process tree that can be
   killed whole.
 - A run is only left once it has ended by itself, or has been killed and the check for survivors has
-  found none. That check itself is only tested.
+  found none. That check itself is only tested, and isn't made after a run that ends by itself.
 - A run only counts as a success if it exited with 0 and what was captured is within `--max-output`.
 
 ## What's only tested
 
 - Other damage inside output that varies, such as a changed word whose old value appears a varying
   number of times, or output that's much shorter. Also that a line lost in three runs is confirmed.
-- Telling damage from chance, and noticing that variation wanders. That's statistical, so a variation that's rarer than about one run in
-  100, or one in 20 if it wanders, can be reported as unconfirmed, or with very bad luck as confirmed.
-- Leftover files, modes, and the contents of files whose names vary.
+- Telling damage from chance, and noticing which kinds of difference wander. That's statistical, so
+  a variation that's rarer than about one run in 100, or one in 20 if it wanders, can be reported as
+  unconfirmed, or with very bad luck as confirmed.
+- The order of lines, leftover files, modes, and the names and contents of files whose names vary.
 - The order of runs, the timeout, the search for the highest limit, and recognizing a loader's
   failure.
 - The text of the report, which is read back and compared with a model of the runs, and that the
   tool prints it and exits with its code.
 - On real processes: that no descriptor leaks, that the limit takes effect, that output is captured
-  whole, what's read from /proc, and that the copy is faithful and the original untouched.
+  whole, what's read from /proc, and that the copy is faithful and the original untouched, even if
+  the program is one of the samples.
 - Also on real processes: that a run is stopped if it hangs, floods or waits for the terminal, that
   nothing of it survives, and that no run follows one that can't be killed. The survivors that are
   looked for are the processes that /proc showed just before the kill.
