@@ -10,20 +10,21 @@
 - **May a line whose count varies go missing?** More of it is never blamed. But if the first healthy
   run had it least often, and a limited run has it less often still, that's reported as lost output,
   by rule 1. If another healthy run had it less often than the first, its loss is excused.
-- **Should a new line count where the number of lines varies?** Today it doesn't, so an error message
-  that lands in such output is missed, against rule 1. Catching it means remembering every line of
-  every healthy run. Blanks that move within a line that varies are missed too.
+- **Should a new line count where the number of lines varies?** Today it doesn't, so an error
+  message that lands in such output is missed, against rule 1. Catching it means remembering every
+  line of every healthy run. Blanks that move within a line that varies are missed too.
 - **Should the test stop if a finished command leaves a process that can't be killed?** Today that
   gets a line on standard error, and the next run starts beside it. Rule 4 only speaks of hung runs.
-- **How long may a command's background work take?** Today it's killed after half a second, in healthy
-  runs too, so what it would write later is never compared. Waiting longer would slow every run of a
-  command that starts a daemon.
+- **How long may a command's background work take?** Today it's killed after half a second, in
+  healthy runs too, so what it would write later is never compared. Waiting longer would slow every
+  run of a command that starts a daemon.
 
 ## Rules that must always hold
 1. If my command exits with 0 and its output is missing or damaged, I'm told.
 2. Output that already varies between healthy runs is never blamed on the limit.
 3. My command starts with descriptors 0, 1 and 2 and no others, under the limit that's reported.
-4. A run that hangs or prints without end is stopped, with all that it started, before the next begins.
+4. A run that hangs or prints without end is stopped, with all that it started, before the next
+begins.
 5. Every run gets a fresh copy of my folder, and the tester never changes the original.
 6. A flaw is only called confirmed if it happened again.
 7. If my command fails with a crash line, that limit is never listed as an honest failure.
@@ -35,8 +36,10 @@
   blamed.
 - Standard error may gain text, but may not lose words that every healthy run printed.
 - A file that's left over is damage. If healthy runs leave some too, it counts when three runs at a
-  limit leave one that's named like none of theirs. Parts of a name that have a digit all look alike.
-- In a path that varies, the parts that don't still have to match. Parts end at `/`, `.`, `-` and `_`.
+  limit leave one that's named like none of theirs. Parts of a name that have a digit all look
+  alike.
+- In a path that varies, the parts that don't still have to match. Parts end at `/`, `.`, `-` and
+  `_`.
 - A repeated line is only named if there's nothing else to show for its stream or file, and it's the
   one that came first in the first healthy run. Repeats are looked for in standard output even if
   that isn't text.

@@ -80,8 +80,9 @@ uncaught exception, for example, is an honest failure.
 
 Standard output and every file are compared with the first healthy run's. One that was the same in
 all healthy runs has to match byte for byte. Where something varies, such as a timestamp, the order
-of lines or a part of a file's name, the words, lines and blocks around it are still checked. A wrong
-value in a part that varies can't be seen, and nor can a change to the blanks in a line that varies.
+of lines or a part of a file's name, the words, lines and blocks around it are still checked. A
+wrong value in a part that varies can't be seen, and nor can a change to the blanks in a line that
+varies.
 
 A line that appears equally often in every healthy run's standard output or text file has to appear
 just that often, whatever else varies there. A line whose count varies may appear more often, and
@@ -93,13 +94,13 @@ lines, as when a process ID matches one of a list of numbers, the same line has 
 three runs at a limit.
 
 A lost line is reported at once if that changes a steady number of lines, or if a steady word went
-with it. Otherwise it has to be lost in three runs at a limit. A line that's out of order also has to
-be seen in three, and is excused if it has ever changed places with another in a healthy run.
+with it. Otherwise it has to be lost in three runs at a limit. A line that's out of order also has
+to be seen in three, and is excused if it has ever changed places with another in a healthy run.
 
-Variation may wander, as when a few of many timings are slow in each run. If three healthy runs after
-the twentieth each show one kind of difference in a new place, that kind only counts when five runs
-at a limit have it in the same place. That holds for the one stream or file, or for all files if the
-new places were in three different ones.
+Variation may wander, as when a few of many timings are slow in each run. If three healthy runs
+after the twentieth each show one kind of difference in a new place, that kind only counts when five
+runs at a limit have it in the same place. That holds for the one stream or file, or for all files
+if the new places were in three different ones.
 
 A suspect run is repeated, with a healthy run after each try. Anything that those show to vary is
 excused at every limit. A false success only stands against at least 20 healthy runs, or 100 if
