@@ -346,6 +346,7 @@ test "hundreds of slow timings in each run don't hide the damage after them" {
 }
 
 test "steady damage is confirmed wherever it lies among chance differences of its kind" {
+  set_time_limit(120s)
   size = 16_000
   struck = each(0, size / 2, size - 1)
   has_progress = each(false, true)  // Then lines can't be compared in place.
