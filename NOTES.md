@@ -1,20 +1,6 @@
 # Notes
 
 ## Open questions
-- **What if healthy runs keep repeating different lines?** Rules 2 and 8 then clash, as one more
-  repeat is probably chance. Once three healthy runs have each repeated a line that had been steady
-  in a stream or file, a repeat there only counts if three runs at a limit have the same one.
-- **What if healthy runs keep differing in new places?** Rules 1 and 2 then clash. Rule 2 wins: that
-  kind of difference has to be in the same place in five runs at a limit. So real damage of that
-  kind is missed if it moves too, or is rare. The alternative blames healthy commands.
-- **May a line whose count varies go missing?** More of it is never blamed. But if the first healthy
-  run had it least often, and a limited run has it less often still, that's reported as lost output,
-  by rule 1. If another healthy run had it less often than the first, its loss is excused.
-- **Should a new line count where the number of lines varies?** Today it doesn't, so an error
-  message that lands in such output is missed, against rule 1. Catching it means remembering every
-  line of every healthy run. Blanks that move within a line that varies are missed too.
-- **Should the test stop if a finished command leaves a process that can't be killed?** Today that
-  gets a line on standard error, and the next run starts beside it. Rule 4 only speaks of hung runs.
 - **How long may a command's background work take?** Today it's killed after half a second, in
   healthy runs too, so what it would write later is never compared. Waiting longer would slow every
   run of a command that starts a daemon.
@@ -30,6 +16,14 @@ begins.
 7. If my command fails with a crash line, that limit is never listed as an honest failure.
 8. If my command exits with 0 and repeats a line more often than every healthy run steadily did, I'm
    told.
+
+Where damage can't be told from variation, the owner has set these limits on rules 1, 2 and 8:
+- Where healthy runs keep repeating different lines, a repeat needs three runs at a limit.
+- A kind of difference that wanders in healthy runs needs five sightings in one place.
+- A line whose count varies is reported as lost if the first healthy run had it least often, and a
+  limited run has it less often still.
+- A new line where the number of lines varies needn't be caught, nor blanks that move in a varying
+  line.
 
 ## Other rules
 - Damage that doesn't repeat is reported as unconfirmed, so the limit is neither said to work nor

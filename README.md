@@ -76,6 +76,11 @@ has also crashed if it exits with another nonzero code and its standard error ha
 The report quotes the first such line. Other ways of reporting a crash aren't recognized, so an
 uncaught exception, for example, is an honest failure.
 
+## Background work
+
+If a finished command leaves a process that can't be killed, that gets a line on standard error, and
+any next run starts beside it.
+
 ## How output is judged
 
 Standard output and every file are compared with the first healthy run's. One that was the same in
@@ -97,10 +102,15 @@ A lost line is reported at once if that changes a steady number of lines, or if 
 with it. Otherwise it has to be lost in three runs at a limit. A line that's out of order also has
 to be seen in three, and is excused if it has ever changed places with another in a healthy run.
 
+Even a line whose count varies may be reported as lost, if the first healthy run had it least often
+and a limited run has it less often still. If another healthy run had it less often than the first,
+its loss is excused.
+
 Variation may wander, as when a few of many timings are slow in each run. If three healthy runs
 after the twentieth each show one kind of difference in a new place, that kind only counts when five
 runs at a limit have it in the same place. That holds for the one stream or file, or for all files
-if the new places were in three different ones.
+if the new places were in three different ones. So real damage of that kind is missed if it moves
+too, or is rare.
 
 A suspect run is repeated, with a healthy run after each try. Anything that those show to vary is
 excused at every limit. A false success only stands against at least 20 healthy runs, or 100 if
