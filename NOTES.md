@@ -1,9 +1,7 @@
 # Notes
 
 ## Open questions
-- **How long may a command's background work take?** Today it's killed after half a second, in
-  healthy runs too, so what it would write later is never compared. Waiting longer would slow every
-  run of a command that starts a daemon.
+None.
 
 ## Rules that must always hold
 1. If my command exits with 0 and its output is missing or damaged, I'm told.
@@ -54,7 +52,6 @@ Where damage can't be told from variation, the owner has set these limits on rul
 - A run that the terminal stops, for reading it or changing its modes, is listed as hung at once.
 - If a process of a hung run is still alive ten seconds after it was killed, the test ends with no
   report.
-- Processes that a command leaves behind get half a second to finish, and are then killed.
 - A command gets /dev/null as its input, an empty TMPDIR of its own, and no core files.
 - A relative path to the program is looked for from the current folder, and then in the copy.
 - Arguments are passed as they are, so one with an absolute path to a sample names the original.

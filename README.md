@@ -78,6 +78,12 @@ uncaught exception, for example, is an honest failure.
 
 ## Background work
 
+The processes that a command leaves behind get `--linger TIME` to finish, in healthy and limited
+runs alike, and are then killed. It's 500ms by default, and has to be more than 0s. The wait ends as
+soon as they're all gone, and what they print or write until then is compared like any other output.
+It counts toward the timeout, so a run that's still waited for by then is stopped as hung. Give a
+long `--linger` a longer `--timeout`.
+
 If a finished command leaves a process that can't be killed, that gets a line on standard error, and
 any next run starts beside it.
 

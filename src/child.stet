@@ -8,9 +8,6 @@ import ./outputs { Output }
 import ./procfs
 import ./runs { Ending, Run, Stall, StallCause }
 
-// How long the processes that a command leaves behind get to finish before they're killed.
-const straggler_time = 500ms
-
 // How long a killed process gets to go. A large one, or one that's in a disk call, takes a while.
 const dying_time = 10s
 
@@ -20,6 +17,7 @@ pub data Launch {
   temp_folder: Text,  // an absolute path
   limit: Int?,
   timeout: Duration,
+  linger: Duration,  // how long the processes that it leaves behind get, within the timeout
   max_output_bytes: Int,
 }
 
@@ -40,7 +38,7 @@ spec fn is_limited_to(asked: exec.Start, limit: Int?) -> Bool {
 
 fn Launch.start(self) -> exec.StartResult {
   claim before exec.start(_, asked) {
-    asked.extra_fds.is_empty() and not asked.passes_inherited_fds and asked.group is :tree(_)
+    asked.extra_fds.is_empty() and not asked.passes_inherited_fds and asked.group == :tree(@linger)
   }
 
   claim before exec.start(_, asked) { is_limited_to(asked, @limit) }
@@ -59,7 +57,7 @@ fn Launch.start(self) -> exec.StartResult {
     error: :pipe,
     folder: @folder,
     env: [exec.Variable { name: "TMPDIR", value: @temp_folder }],
-    group: :tree(straggler_time),
+    group: :tree(@linger),
     limits,
   }
 
@@ -68,7 +66,10 @@ fn Launch.start(self) -> exec.StartResult {
 
 // The result has what the command printed, but none of its files.
 pub fn run(launch: Launch) -> Run {
-  claim before Launch.start(started) { started.limit == launch.limit }
+  claim before Launch.start(started) {
+    started.limit == launch.limit and started.linger == launch.linger
+  }
+
   claim Launch.start.calls.size <= 1
 
   // A run that started is only left once it has ended by itself, or been stopped and seen to go.

@@ -15,6 +15,7 @@ fn run_script(script: Script, limit: Int? = 7, max_output_bytes: Int = 10) -> Ru
     temp_folder: "/tmp",
     limit,
     timeout: 2s,
+    linger: 300ms,
     max_output_bytes,
   })
 }

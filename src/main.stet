@@ -20,7 +20,8 @@ data Options {
   from: Limit?,  // the highest limit to try (default: 64, doubled until the command works)
   to: Limit = 3,  // the lowest limit to try
   healthy_runs: HealthyRuns = 5,  // how many normal runs to learn from first
-  timeout: Timeout?,  // when a run counts as hung (default: 10 times a healthy run, at least 5s)
+  timeout: Wait?,  // when a run counts as hung (default: 10 times a healthy run, at least 5s)
+  linger: Wait?,  // how long background work gets to finish, within the timeout (default: 500ms)
   max_output: Mebibytes = 64,  // how much a run may print before it counts as endless
   verbose: Bool,  // log each run as it begins
   program: cli.Setting,
@@ -37,7 +38,7 @@ Options is cli.Cli {
 
 type Limit = Int where it >= 0, "can't be negative"
 type HealthyRuns = Int where it >= 2, "has to be at least 2, to show what varies"
-type Timeout = Duration where it > 0s, "has to be more than 0s"
+type Wait = Duration where it > 0s, "has to be more than 0s"
 type Mebibytes = u32 where it >= 1, "has to be at least 1"
 
 // No run starts unless its folder has just been refreshed.
@@ -66,6 +67,7 @@ fn plan_for(options: Options) -> Plan {
     bottom: options.to,
     healthy_runs: options.healthy_runs,
     timeout: options.timeout,
+    linger: options.linger,
   }
 }
 
@@ -107,7 +109,9 @@ fn why_unrunnable(path: Str) -> system.FsError? {
 
 fn run_afresh(options: Options, command: exec.Command, space: Workspace, request: Request) -> Run {
   claim before child.run(launch) {
-    launch.limit == request.limit and launch.timeout == request.timeout
+    launch.limit == request.limit
+      and launch.timeout == request.timeout
+      and launch.linger == request.linger
   }
 
   // What's returned is that run's, with the files that it left if it claimed success.
@@ -134,6 +138,7 @@ fn run_afresh(options: Options, command: exec.Command, space: Workspace, request
     temp_folder: io.real_path(space.temp_folder()),
     limit: request.limit,
     timeout: request.timeout,
+    linger: request.linger,
     max_output_bytes: Int(options.max_output) << 20,
   })
 

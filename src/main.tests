@@ -33,6 +33,15 @@ test "a command that fails with no limit can't be tested" with scenarios {
   })
 }
 
+test "background work gets the same time in healthy and limited runs" with scenarios {
+  (option, linger) = each(("", 500ms), ("--linger 3s", 3s))
+  with_tool(() => {
+    Exec.register("job", Script {})
+    expect run_command("-s in --from 4 {option} job").exit_code == 0
+    expect Exec.start_settings.count(asked => asked.group == :tree(linger)) == 5 + 2
+  })
+}
+
 test "a mistake on the command line runs nothing" with scenarios {
   with_tool(() => {
     for (arguments, message) in [
@@ -41,6 +50,7 @@ test "a mistake on the command line runs nothing" with scenarios {
       ("-s in --to=-1 job", "can't be negative"),
       ("-s in --healthy-runs 1 job", "at least 2"),
       ("-s in --timeout 0s job", "more than 0s"),
+      ("-s in --linger 0s job", "more than 0s"),
       ("-s in --max-output 0 job", "at least 1"),
     ] {
       refused = run_command(arguments)

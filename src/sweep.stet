@@ -9,6 +9,7 @@ const first_probe = 64
 const healthy_timeout = 5m
 const min_timeout = 5s
 const timeout_factor = 10
+const default_linger = 500ms
 
 // A file that outgrows every healthy one by this much is plainly different, and may not fit in
 // memory.
@@ -25,10 +26,23 @@ const witnesses_against_chance = 100
 // The highest limit to try is either given, or found by doubling until the command works.
 pub type Top = given(Int) | searched(ceiling: Int)
 
-pub data Plan { top: Top, bottom: Int, healthy_runs: Int, timeout: Duration? = none }
+pub data Plan {
+  top: Top,
+  bottom: Int,
+  healthy_runs: Int,
+  timeout: Duration? = none,
+  linger: Duration? = none,
+}
+
+fn Plan.linger_time(self) -> Duration { @linger else default_linger }
 
 // A healthy run has no `limit`. Only the first `max_file_bytes` of each file need to be read.
-pub data Request { limit: Int?, timeout: Duration, max_file_bytes: Size = system.no_limit }
+pub data Request {
+  limit: Int?,
+  timeout: Duration,
+  linger: Duration,
+  max_file_bytes: Size = system.no_limit,
+}
 
 // A run failed with its limit left alone, so nothing can be blamed on the limit.
 pub data Unhealthy { number: Int, after_limit: Int?, attempt: Attempt }
@@ -274,7 +288,8 @@ fn healthy_run<E>(
     ask.calls.size == 1 and last ask returned made and identical(result, made)
   }
 
-  made = ask(Request { limit: none, timeout: plan.timeout else healthy_timeout }, run)
+  timeout = plan.timeout else healthy_timeout
+  made = ask(Request { limit: none, timeout, linger: plan.linger_time() }, run)
   if made.ending is not :exited(0) {
     fail Unhealthy {
       number,
@@ -485,7 +500,13 @@ fn Sweep.attempt<E>(edit self, at: Int, run: fn(Request) -> Run fails E) {
   claim if succeeds { Sweep.add_limited.calls.size == 1 }
 
   limit = @trials[at].limit
-  request = Request { limit, timeout: @timeout(), max_file_bytes: @largest_file + spare_file_bytes }
+  request = Request {
+    limit,
+    timeout: @timeout(),
+    linger: @plan.linger_time(),
+    max_file_bytes: @largest_file + spare_file_bytes,
+  }
+
   @add_limited(at, ask(request, run))
 
   // If the cause is the date or a slow machine and not the limit, a healthy run now will show it

@@ -89,6 +89,17 @@ expect_exit 0 -s in --from 20 --to 19 ./job 'exit 1'
 expect_line 'Failed honestly: 20-19'
 expect_no_survivors
 
+# The wait for it counts toward the timeout, and doesn't delay the stopping of a run.
+for stall in 'exit 0' wait; do
+  expect_exit 1 -s in --from 20 --to 20 --timeout 2s --linger 1h ./job "$stall"
+  expect_line '  at 20: still running after 2s (3 of 3 runs)'
+  expect_no_survivors
+done
+
+expect_exit 1 -s in --from 20 --to 20 --timeout 60s --linger 1h ./job 'yes &'
+expect_line '  at 20: still printing after 67,108,864 bytes (3 of 3 runs)'
+expect_no_survivors
+
 expect_exit 2 -s in --timeout 1s sleep 100
 expect_text err 'healthy run 1 failed'
 expect_text err '0 -> /dev/null'

@@ -1,0 +1,34 @@
+#!/bin/sh
+# Tests commands that exit while work that they started goes on.
+set -eu
+. "$(dirname "$0")/helpers.sh"
+
+# What a writer saves within --linger is compared.
+cat > in/job.sh <<'END'
+limit=$(ulimit -n)
+(
+  if [ $limit = 21 ] || [ $limit = 20 ]; then sleep 0.8; fi
+  if [ $limit = 20 ]; then seq 3; else seq 50; fi > log.txt
+) &
+END
+expect_exit 1 -s in --from 21 --to 20 --timeout 5s --linger 3s bash job.sh
+expect_report <<'END'
+Tried limits 21-20, with a timeout of 5s, against 20 healthy runs.
+Healthy output never varied.
+
+Worked: 21
+
+Falsely claimed success: 20
+  at 20: exited with 0 (3 of 3 runs)
+    log.txt has 3 lines instead of 50
+
+The command doesn't always fail cleanly when it runs out of descriptors.
+END
+
+# So is what it prints, even from a session of its own, and the wait ends when it does.
+cat > in/job.sh <<'END'
+setsid sh -c 'if [ $(ulimit -n) = 20 ]; then sleep 0.8; seq 30000; else seq 50000; fi' &
+END
+expect_exit 1 -s in --from 21 --to 20 --timeout 5s --linger 1h bash job.sh
+expect_line 'Worked: 21'
+expect_line '    standard output has 30,000 lines instead of 50,000'
