@@ -32,3 +32,40 @@ END
 expect_exit 1 -s in --from 21 --to 20 --timeout 5s --linger 1h bash job.sh
 expect_line 'Worked: 21'
 expect_line '    standard output has 30,000 lines instead of 50,000'
+
+# Without --linger, a writer that's too slow can't be tested.
+cat > in/job.sh <<'END'
+limit=$(ulimit -n)
+(
+  sleep 0.8
+  if [ $limit = 20 ]; then seq 3; else seq 50; fi > log.txt
+) &
+END
+expect_exit 2 -s in --from 21 --to 20 --timeout 5s bash job.sh
+expect_report < /dev/null
+expect_text err --linger
+
+# A worker that's only stuck under a limit spoils a success, but not an honest failure.
+cat > in/job.sh <<'END'
+limit=$(ulimit -n)
+if [ $limit = 20 ] || [ $limit = 19 ]; then sleep 30 & fi
+if [ $limit = 19 ]; then echo 'no file' >&2; exit 1; fi
+echo done
+END
+expect_exit 1 -s in --from 21 --to 19 --timeout 5s bash job.sh
+expect_report <<'END'
+Tried limits 21-19, with a timeout of 5s, against 20 healthy runs.
+Healthy output never varied.
+
+Worked: 21
+
+Failed honestly: 19
+  at 19: exited with 1
+    it said: no file
+
+Falsely claimed success: 20
+  at 20: exited with 0 (3 of 3 runs)
+    background work was still running after 500ms
+
+The command doesn't always fail cleanly when it runs out of descriptors.
+END
