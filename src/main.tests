@@ -61,3 +61,45 @@ test "a mistake on the command line runs nothing" with scenarios {
     expect Exec.calls.is_empty()
   })
 }
+
+// `kills` says of each run in turn whether its background work has to be killed. The first two are
+// healthy, and are drawn apart so that most cases get past them.
+test "work that's cut short is always told of, and only blamed if no healthy run's was" (
+  starts_well: Bool,
+  later: List<Bool>,
+  has_linger: Bool,
+) with scenarios {
+  with_tool(() => {
+    kills = List.filled(if starts_well { 2 } else { 0 }, false) + later
+    Exec.register("job", Script { steps: [:stdout("done\n")] })
+    for is_killed in kills { Exec.killed_leftovers.answer_next(is_killed) }
+    option = if has_linger { "--linger 500ms" } else { "" }
+    told = run_command("-s in --from 5 --healthy-runs 2 {option} job")
+
+    var cut_short = List<Int?>()  // the limit of each such run
+    for at, asked in Exec.start_settings {
+      limit = asked.limits.first_where(one => one.resource == :files)?.soft
+      if kills.get(at) == true { cut_short.push(limit) }
+    }
+
+    if cut_short.has(none) and not has_linger {
+      expect told.exit_code == 2 and told.stdout == "" and told.stderr.contains("--linger")
+      return
+    }
+
+    lines = told.stdout.lines()
+    expect lines[1] == "Healthy output never varied."
+    expect lines[2]
+      == if cut_short.has(none) {
+        "Background work was killed after 500ms, so its later output wasn't compared."
+      } else {
+        ""
+      }
+
+    is_blamed = not cut_short.is_empty() and not cut_short.has(none)
+    is_confirmed = cut_short.any(limit => cut_short.count(other => other == limit) >= 3)
+    expect lines.has("    background work was still running after 500ms") == is_blamed
+    expect lines.has("Worked: 5-3") == not is_blamed
+    expect told.exit_code == if not is_blamed { 0 } else if is_confirmed { 1 } else { 3 }
+  })
+}
