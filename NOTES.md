@@ -1,7 +1,10 @@
 # Notes
 
 ## Open questions
-None.
+- **What if the timeout ends the wait for background work?** The run is then stopped and listed as
+  hung, even if the command itself had exited with 0. That stands if a healthy run leaves work
+  running too, which strains rule 10. It takes a `--linger` that's near or above the timeout. The
+  default timeout could grow to cover `--linger`, but then every real hang would take that long.
 
 ## Rules that must always hold
 1. If my command exits with 0 and its output is missing or damaged, I'm told.
@@ -14,6 +17,10 @@ begins.
 7. If my command fails with a crash line, that limit is never listed as an honest failure.
 8. If my command exits with 0 and repeats a line more often than every healthy run steadily did, I'm
    told.
+9. If my command exits with 0 and the tester cuts its background work short, I'm told, by a refusal,
+   a finding or the report's third line.
+10. Background work that a healthy run also left running is never blamed on the limit.
+11. Whatever `--linger` is, all of a run that can be killed is gone before the next begins.
 
 Where damage can't be told from variation, the owner has set these limits on rules 1, 2 and 8:
 - Where healthy runs keep repeating different lines, a repeat needs three runs at a limit.
@@ -52,6 +59,8 @@ Where damage can't be told from variation, the owner has set these limits on rul
 - A run that the terminal stops, for reading it or changing its modes, is listed as hung at once.
 - If a process of a hung run is still alive ten seconds after it was killed, the test ends with no
   report.
+- A false success shows the damage of its first run, and killed work if any of its runs had some.
+- The report spells times its own way, so `--linger 1500ms` is shown as `1.5s`.
 - A command gets /dev/null as its input, an empty TMPDIR of its own, and no core files.
 - A relative path to the program is looked for from the current folder, and then in the copy.
 - Arguments are passed as they are, so one with an absolute path to a sample names the original.

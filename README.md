@@ -84,8 +84,21 @@ soon as they're all gone, and what they print or write until then is compared li
 It counts toward the timeout, so a run that's still waited for by then is stopped as hung. Give a
 long `--linger` a longer `--timeout`.
 
+If any healthy run's background work has to be killed, even midway through the test:
+
+- Without `--linger`, the test ends with exit code 2 and no report.
+- With it, the test goes on, since the command may start a daemon on purpose. The report's third
+  line is then `Background work was killed after 100ms, so its later output wasn't compared.`, with
+  your time. No limit is blamed for leaving work running, and that doesn't count as output that
+  varies. Other damage is judged as usual.
+
+If no healthy run's has to be, a limited run that exits with 0 and has its own killed is a false
+success, confirmed as a missing file is. Its evidence, after any lines about damaged output, is
+`background work was still running after 500ms`. Killed work makes no difference to a run that exits
+with another code, dies of a signal or is stopped.
+
 If a finished command leaves a process that can't be killed, that gets a line on standard error, and
-any next run starts beside it.
+any next run starts beside it. Otherwise it counts as background work that had to be killed.
 
 ## How output is judged
 

@@ -109,6 +109,7 @@ pub fn run(launch: Launch) -> Run {
     ending: if ending is :exited(code) { runs.ending_of_exit(code, output) } else { ending },
     output,
     elapsed: Clock.monotonic() - started_at,
+    work_killed_after: if running.was_work_killed { launch.linger } else { none },
   }
 }
 
@@ -140,7 +141,7 @@ fn Pipe.read(edit self) -> Bool {
 
 // This doesn't use std/children, which kills a child that the terminal has stopped before /proc can
 // be read.
-type Running { child: exec.Child, stdout: Pipe, stderr: Pipe }
+type Running { child: exec.Child, stdout: Pipe, stderr: Pipe, was_work_killed: Bool = false }
 
 fn Running.printed(self) -> Int { @stdout.bytes.size + @stderr.bytes.size }
 
@@ -160,14 +161,22 @@ fn Running.supervise(edit self, timeout: Duration, max_output_bytes: Int) -> End
   }
 }
 
-// Waits for the child to print, to end or to be stopped by a signal.
+// Waits for the child to print, to end or to be stopped by the terminal.
 fn Running.listen(edit self, patience: Duration) -> Exec.wait {
   id = @child.id()
   var open = List<exec.Awaited>()
   if @stdout.is_open { open.push(:readable(@stdout.conn)) }
   if @stderr.is_open { open.push(:readable(@stderr.conn)) }
+
+  // Once the child has been reaped, it's too late to ask what became of its background work.
+  Exec.defer_reaping(@child, true)
   (_, news) =
     tasks.limit_waits(patience, () => tasks.race(() => await_any(open), () => Exec.wait(id)))
+  has_ended = news is :exited(_) | :killed(_)
+  @was_work_killed = has_ended and Exec.killed_leftovers(@child)
+  Exec.defer_reaping(@child, false)
+  if has_ended { _ = Exec.wait(@child) }  // Reaping logs a line if any of that work wouldn't die.
+
   if tasks.is_canceled() {
     _ = exec.stop(@child, :kill, 0s)
     fail Aborted.interrupted

@@ -79,6 +79,15 @@ test "a signal, a crash line and a failure to start are each told from an exit" 
   expect run_script(crash, max_output_bytes: 100).ending == :reported_crash(1)
 }
 
+test "a run says whether its background work had to be killed, and ends the same either way" {
+  is_killed = each(false, true)
+  code = each(0, 3)
+  Exec.killed_leftovers.answer_next(is_killed)
+  made = run_script(Script { code, steps: [:stdout("a"), :sleep(1s)] })
+  expect made.ending == :exited(code)
+  expect made.work_killed_after == if is_killed { some(300ms) } else { none }
+}
+
 // Puts a process of the run in /proc. The fake's signals don't reach it.
 fn show_process(state: Str) {
   io.make_folders("/proc/8")

@@ -15,6 +15,11 @@ import ./workspace { Workspace }
 
 // Reruns a command with fewer and fewer file descriptors, and reports where it fails cleanly,
 // crashes, hangs or claims success with damaged output.
+//
+// Background work that the command leaves behind gets --linger to finish, and what it prints or
+// writes until then is compared. If a healthy run's has to be killed, the test ends with exit code
+// 2, unless --linger was given. Then the report says so, and blames no limit for leaving work
+// running. If only a limited run's has to be killed, its exit with 0 is a false success.
 data Options {
   samples: cli.File,  // the inputs; each run starts in a fresh copy of this folder
   from: Limit?,  // the highest limit to try (default: 64, doubled until the command works)
@@ -167,6 +172,7 @@ fn test_and_report(options: Options) -> u8 {
     if tasks.is_canceled() { return untestable_exit_code }
     message: Text = match e {
       sweep.Unhealthy(failure) => report.of_unhealthy(failure)
+      sweep.UnfinishedWork(failure) => report.of_unfinished_work(failure)
       workspace.Uncopyable(sample) => "the sample {sample.path} {sample.reason}"
       child.Aborted(reason) => reason.message
       io.Error(failure) => failure.unquoted()

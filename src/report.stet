@@ -4,7 +4,7 @@ import unix { SignalKind }
 import ./outputs { Difference, Subject }
 import ./procfs { Snapshot }
 import ./runs { Ending, Outcome }
-import ./sweep { Sweep, Unhealthy }
+import ./sweep { Sweep, UnfinishedWork, Unhealthy }
 import ./trials { Attempt, Finding }
 
 // How many files, or harmless failures, are listed before the rest are only counted.
@@ -62,6 +62,14 @@ pub fn of_unhealthy(failure: Unhealthy) -> Text {
   printable(lines)
 }
 
+pub fn of_unfinished_work(failure: UnfinishedWork) -> Text {
+  printable([
+    "healthy run {failure.number} was cut short, so no limit can be judged",
+    "  {describe_killed_work(failure.killed_after)}, and was killed",
+    "Give it longer with --linger TIME. If it's a daemon, a short --linger lets the test go on.",
+  ])
+}
+
 // The lines quote what the command printed, which mustn't control the reader's terminal.
 fn printable(lines: [Text]) -> Text {
   lines.map(line => printf.replace_control_chars(line)).join("\n")
@@ -72,7 +80,7 @@ fn introduction(done: Sweep) -> List<Text> {
   subjects = Set.of(done.baseline.varying.map(aspect => aspect.subject.label())).keys()
   var varied = subjects.first_items(max_examples).join(", ")
   if subjects.size > max_examples { varied.add(" and {subjects.size - max_examples} more") }
-  [
+  var lines: List<Text> = [
     "Tried limits {limits}, with a timeout of {done.timeout()}, against {done.healthy_runs} healthy runs.",
     if subjects.is_empty() {
       "Healthy output never varied."
@@ -80,6 +88,12 @@ fn introduction(done: Sweep) -> List<Text> {
       "Ignored the parts that varied in: {varied}"
     },
   ]
+
+  if done.work_killed_after is some(time) {
+    lines.push("Background work was killed after {time}, so its later output wasn't compared.")
+  }
+
+  lines
 }
 
 // Limits with the same evidence share one entry.
@@ -110,6 +124,7 @@ fn evidence_by_limit(group: [Finding], outcome: Outcome) -> List<Text> {
 fn evidence(attempt: Attempt) -> List<Text> {
   var lines: List<Text> = [describe(attempt.ending)]
   lines.append(damage_lines(attempt.differences))
+  if attempt.work_killed_after is some(time) { lines.push(describe_killed_work(time)) }
   if attempt.message is some(message) {
     lines.push("it said: {message}")
   } else if runs.classify(attempt.ending, is_damaged: false) is :failed_honestly {
@@ -164,6 +179,8 @@ fn describe(ending: Ending) -> Text {
     }
   }
 }
+
+fn describe_killed_work(time: Duration) -> Text { "background work was still running after {time}" }
 
 fn signal_name(number: Int) -> Text {
   signal = SignalKind.of_number(number) else return "signal {number}"

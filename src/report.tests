@@ -83,6 +83,39 @@ test "harmless failures are cut short, and never working is pointed out" {
   expect text.contains("It never worked")
 }
 
+test "killed work is shown after all the damage, even if the limit's first run had none" {
+  first_kill = each(1, 3)
+  var tries = 0
+  done = sweep.perform(plan, request => {
+    if request.limit != 3 {
+      return Run { output: with_files("a b c d e f".words().map(name => (name, ""))) }
+    }
+
+    tries += 1
+    Run {
+      output: Output { stderr: "oops".bytes },
+      work_killed_after: if tries >= first_kill { request.linger } else { none },
+    }
+  })
+
+  expect of_sweep(done).lines()[11..15] == [
+    "    e is missing",
+    "    and 1 more",
+    "    background work was still running after 500ms",
+    "    it said: oops",
+  ]
+}
+
+test "killed work changes nothing for a run that didn't claim success" {
+  done = sweep.perform(plan, request => {
+    var made = one_of_each(request.limit)
+    if made.ending is not :exited(0) { made.work_killed_after = request.linger }
+    made
+  })
+
+  expect of_sweep(done) == of_sweep(sweep.perform(plan, request => one_of_each(request.limit)))
+}
+
 test "a stalled process is shown with its descriptors" {
   status = Status { pid: 9, name: "job", state: "S", parent: 1, group: 9 }
   targets: List<Text?> = ["/dev/null", "/a", "/a", none]
@@ -107,6 +140,7 @@ table Act       | title: Str                | is_flaw: Bool {
   loses_a_row   | "Falsely claimed success" | true
   repeats_a_row | "Falsely claimed success" | true
   loses_a_file  | "Falsely claimed success" | true
+  leaves_work   | "Falsely claimed success" | true
 }
 
 fn Act.run(self, count: Int) -> Run {
@@ -114,7 +148,7 @@ fn Act.run(self, count: Int) -> Run {
   var output = with_files(if self is :loses_a_file { [] } else { [("out", "done")] })
   output.stdout = concat(["run {count}\n", "cold\n".repeat(count % 2), "row\n".repeat(rows)])
   ending: Ending = match self {
-    :works | :loses_a_row | :repeats_a_row | :loses_a_file => :exited(0)
+    :works | :loses_a_row | :repeats_a_row | :loses_a_file | :leaves_work => :exited(0)
     :cannot_start => :not_started("no loader")
     :refuses => :exited(1)
     :dies => :killed(11)
@@ -123,7 +157,7 @@ fn Act.run(self, count: Int) -> Run {
     :floods => :stopped(Stall { cause: :flooded(9) })
   }
 
-  Run { ending, output }
+  Run { ending, output, work_killed_after: if self is :leaves_work { 500ms } else { none } }
 }
 
 // What the report should say of a limit whose runs did these things. It shares no code with it.

@@ -14,8 +14,14 @@ pub type Ending =
 pub data Stall { cause: StallCause, processes: List<Snapshot> = [] }
 pub type StallCause = timed_out(Duration) | flooded(bytes: Int) | awaited_terminal
 
-// Files are only read into `output` if the run exited with 0.
-pub data Run { ending: Ending = :exited(0), output: Output = Output {}, elapsed: Duration = 0s }
+// Files are only read into `output` if the run exited with 0. If the processes that it left behind
+// had to be killed, `work_killed_after` is how long they were given.
+pub data Run {
+  ending: Ending = :exited(0),
+  output: Output = Output {},
+  elapsed: Duration = 0s,
+  work_killed_after: Duration? = none,
+}
 
 pub table Outcome | title: Str                | is_flaw: Bool {
   worked          | "Worked"                  | false

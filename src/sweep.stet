@@ -47,10 +47,15 @@ pub data Request {
 // A run failed with its limit left alone, so nothing can be blamed on the limit.
 pub data Unhealthy { number: Int, after_limit: Int?, attempt: Attempt }
 
+// A healthy run's background work had to be killed, and the user hasn't said how long it should
+// get.
+pub data UnfinishedWork { number: Int, killed_after: Duration }
+
 pub type Sweep {
   plan: Plan,
   pub readonly baseline: Baseline,
   pub readonly healthy_runs: Int = 1,
+  pub readonly work_killed_after: Duration?,  // none unless some healthy run's work was killed
   slowest: Duration,
   largest_file: Size,
   latest_limit: Int? = none,
@@ -124,6 +129,7 @@ pub fn perform<E>(plan: Plan, run: fn(Request) -> Run fails E) -> Sweep {
   first = healthy_run(plan, 1, none, run)
   var sweep = Sweep {
     plan,
+    work_killed_after: first.work_killed_after,
     slowest: first.elapsed,
     largest_file: first.output.largest_file(),
     baseline: Baseline.new(first.output),
@@ -249,7 +255,7 @@ pub fn Sweep.findings(self) -> List<Finding> {
 
   // Every false success has evidence, and none of it is in a part that has varied.
   claim every found in result {
-    (found.outcome != :false_success or found.example.differences.size > 0)
+    (found.outcome != :false_success or found.example.has_evidence())
       and found.example.differences.all(one => not @baseline.varying.has(one.aspect))
   }
 
@@ -298,6 +304,10 @@ fn healthy_run<E>(
     }
   }
 
+  if plan.linger is none and made.work_killed_after is some(killed_after) {
+    fail UnfinishedWork { number, killed_after }
+  }
+
   made
 }
 
@@ -320,6 +330,7 @@ fn Sweep.add_healthy(edit self, made: Run) {
   claim identical(@baseline.others, old @baseline.others + [made.output])
   claim has_same_runs(@trials, old @trials)
 
+  if made.work_killed_after is some(time) { @excuse_killed_work(time) }
   @healthy_runs += 1
   @slowest = max(@slowest, made.elapsed)
   @largest_file = max(@largest_file, made.output.largest_file())
@@ -345,6 +356,11 @@ fn Sweep.add_healthy(edit self, made: Run) {
     trial.erratic = @baseline.erratic()
     trial.wandering = wandering
   }
+}
+
+fn Sweep.excuse_killed_work(edit self, time: Duration) {
+  @work_killed_after = time
+  for edit trial in @trials { trial.excuse_killed_work() }
 }
 
 spec fn limits_of(trials: [Trial]) -> [Int] { trials.map(trial => trial.limit) }
@@ -528,11 +544,13 @@ fn Sweep.add_limited(edit self, at: Int, made: Run) {
   limit = @trials[at].limit
   @latest_limit = limit
   differences = if made.ending is :exited(0) { @baseline.unexplained(made.output) } else { [] }
+  should_finish = made.ending is :exited(0) and @work_killed_after is none
   spec origin = Origin { limit, run: made, differences }
   @trials[at].attempts.push(Attempt {
     ending: made.ending,
     message: made.message(),
     differences,
+    work_killed_after: if should_finish { made.work_killed_after } else { none },
     origin: proof_only(origin),
   })
 }

@@ -191,6 +191,56 @@ test "a healthy run that fails ends the sweep" {
   }) fails Unhealthy { number: 4, after_limit: some(5), .. }
 }
 
+test "so does one whose background work is killed, however late, if no time was chosen for that" {
+  struck = each(1, 3, 4, 20)
+  var count = 0
+  expect perform(plan, request => {
+    if request.limit is not none { return prints("damaged") }
+    count += 1
+    Run { work_killed_after: if count == struck { request.linger } else { none } }
+  }) fails UnfinishedWork { .. }
+
+  expect count == struck
+}
+
+test "killed work is confirmed as a missing file is" (strikes: List<Bool>, has_counter: Bool) {
+  sweeps = [true, false].map(kills_work => {
+    var count = 0, limited = 0
+    perform(plan, request => {
+      count += 1
+      var made = Run { output: with_files([("out", "done")]) }
+      if has_counter { made.output.stdout.extend("{count}") }
+      if request.limit is none { return made }
+      limited += 1
+      if strikes.get(limited - 1) != true { return made }
+      if kills_work { made.work_killed_after = request.linger } else { made.output.entries = Map() }
+      made
+    })
+  })
+
+  found = sweeps.map(
+    sweep => sweep.findings().map(one => (one.limit, one.outcome, one.times, one.out_of))
+  )
+
+  expect found[0] == found[1]
+  expect sweeps[0].healthy_runs == sweeps[1].healthy_runs
+}
+
+test "a late healthy run that leaves work running clears every limit of that, and of nothing else" {
+  struck = each(4..=20)
+  var count = 0
+  sweep = perform(Plan { ..plan, linger: 100ms }, request => {
+    if request.limit is none { count += 1 }
+    var made = prints(if request.limit == 5 { "" } else { "done\n" })
+    if request.limit is not none or count == struck { made.work_killed_after = request.linger }
+    made
+  })
+
+  expect sweep.limits(:worked) == [6, 4, 3]
+  expect sweep.limits(:false_success) == [5]
+  expect sweep.findings().all(found => found.example.work_killed_after is none)
+}
+
 test "the timeout follows the slowest healthy run, unless it's given" {
   expect perform(plan, _ => Run { elapsed: 1ms }).timeout() == 5s
   expect perform(plan, _ => Run { elapsed: 2s }).timeout() == 20s

@@ -9,13 +9,19 @@ pub const max_attempts = 10
 // With thousands of places to fall in, a chance difference can hit one of them three times in ten.
 const sightings_if_wandering = 5
 
-// What's kept of one run. `differences` has those that no healthy run has shown so far.
+// What's kept of one run. `differences` has those that no healthy run has shown so far. Likewise,
+// `work_killed_after` is only kept for a success, and while no healthy run's work has been killed.
 pub data Attempt {
   ending: Ending,
   message: Text? = none,
   differences: List<Difference> = [],
+  work_killed_after: Duration? = none,
   is_abridged: Bool = false,  // Some were dropped, so excusing the rest doesn't clear the run.
   origin: ProofOnly<Origin> = proof_only(Origin {}),
+}
+
+pub fn Attempt.has_evidence(self) -> Bool {
+  not @differences.is_empty() or @work_killed_after is not none
 }
 
 // For proofs, the run that an attempt stands for, and its unexplained differences when it was made.
@@ -132,8 +138,9 @@ pub spec fn Trial.is_damaged(self, attempt: Attempt) -> Bool {
 }
 
 pub spec fn Trial.had(self, attempt: Attempt, outcome: Outcome) -> Bool {
+  is_spoiled = @is_damaged(attempt) or attempt.work_killed_after is not none
   runs.fits(attempt.ending, outcome)
-    and (attempt.ending is not :exited(0) or @is_damaged(attempt) == (outcome == :false_success))
+    and (attempt.ending is not :exited(0) or is_spoiled == (outcome == :false_success))
 }
 
 pub spec fn Trial.has_flaw(self) -> Bool {
@@ -152,7 +159,7 @@ pub spec fn Trial.bears_out(self, found: Finding) -> Bool {
     and @belongs_under(found.outcome)
     and found.times == @attempts.count(attempt => @had(attempt, found.outcome))
     and found.out_of == @attempts.size
-    and (found.outcome != :false_success or found.example.differences.size > 0)
+    and (found.outcome != :false_success or found.example.has_evidence())
     and @attempts.any(
       attempt => @had(attempt, found.outcome)
         and found.example.ending == attempt.ending
@@ -197,7 +204,8 @@ fn Trial.outcomes(self) -> List<Outcome> {
   @attempts.map(
     attempt => runs.classify(
       attempt.ending,
-      attempt.differences.any(one => @is_damage(one.aspect, index)),
+      attempt.work_killed_after is not none
+        or attempt.differences.any(one => @is_damage(one.aspect, index)),
     )
   )
 }
@@ -266,9 +274,9 @@ pub fn Trial.finding(self, outcome: Outcome) -> Finding? {
     (outcome != :crashed or result is not none) and (outcome != :failed_honestly or result is none)
   }
 
-  // Nothing is called a false success without a difference that no healthy run has explained.
+  // A false success takes a difference, or killed work, that no healthy run has explained.
   claim if result is some(found) and outcome == :false_success {
-    found.example.ending is :exited(0) and @attempts.any(attempt => attempt.differences.size > 0)
+    found.example.ending is :exited(0) and @attempts.any(attempt => attempt.has_evidence())
   }
 
   outcomes = @outcomes()
@@ -276,7 +284,16 @@ pub fn Trial.finding(self, outcome: Outcome) -> Finding? {
   first = @attempts[try outcomes.find(outcome)]
   index = @index()
   damage = first.differences.filter(one => @is_damage(one.aspect, index))
-  example = Attempt { ending: first.ending, message: first.message, differences: damage }
+
+  // Work that was cut short is always shown, even if the first of these runs had none.
+  killed = @attempts.first_where(one => one.work_killed_after is not none)
+  example = Attempt {
+    ending: first.ending,
+    message: first.message,
+    differences: damage,
+    work_killed_after: if outcome is :false_success { killed?.work_killed_after } else { none },
+  }
+
   Finding { limit: @limit, outcome, times: @times(outcome), out_of: @attempts.size, example }
 }
 
@@ -295,7 +312,7 @@ pub fn Trial.findings(self) -> List<Finding> {
 // Whether the latest run had a flaw, or a difference that may turn out to be one.
 pub fn Trial.is_suspect(self) -> Bool {
   latest = @attempts.last() else return false
-  runs.classify(latest.ending, is_damaged: not latest.differences.is_empty()).is_flaw
+  runs.classify(latest.ending, is_damaged: latest.has_evidence()).is_flaw
 }
 
 pub fn Trial.needs_attempt(self) -> Bool {
@@ -352,4 +369,9 @@ pub fn Trial.excuse(edit self, varying: Set<Aspect>) {
   for edit attempt in @attempts {
     attempt.differences.retain(one => not varying.has(one.aspect))
   }
+}
+
+// A healthy run has left work running too.
+pub fn Trial.excuse_killed_work(edit self) {
+  for edit attempt in @attempts { attempt.work_killed_after = none }
 }

@@ -45,6 +45,40 @@ expect_exit 2 -s in --from 21 --to 20 --timeout 5s bash job.sh
 expect_report < /dev/null
 expect_text err --linger
 
+# With it, a daemon is only noted.
+printf 'sleep 30 &\necho done\n' > in/job.sh
+expect_exit 0 -s in --from 21 --to 20 --timeout 5s --linger 100ms bash job.sh
+expect_report <<'END'
+Tried limits 21-20, with a timeout of 5s, against 5 healthy runs.
+Healthy output never varied.
+Background work was killed after 100ms, so its later output wasn't compared.
+
+Worked: 21-20
+
+No limit made the command crash, hang or falsely claim success.
+END
+
+# It hides no damage, and isn't variation, which would call for 100 healthy runs.
+cat > in/job.sh <<'END'
+limit=$(ulimit -n)
+sleep 30 &
+if [ $limit != 20 ]; then echo 'total 42' > out.txt; fi
+END
+expect_exit 1 -s in --from 21 --to 20 --timeout 5s --linger 100ms bash job.sh
+expect_report <<'END'
+Tried limits 21-20, with a timeout of 5s, against 20 healthy runs.
+Healthy output never varied.
+Background work was killed after 100ms, so its later output wasn't compared.
+
+Worked: 21
+
+Falsely claimed success: 20
+  at 20: exited with 0 (3 of 3 runs)
+    out.txt is missing
+
+The command doesn't always fail cleanly when it runs out of descriptors.
+END
+
 # A worker that's only stuck under a limit spoils a success, but not an honest failure.
 cat > in/job.sh <<'END'
 limit=$(ulimit -n)
@@ -68,4 +102,41 @@ Falsely claimed success: 20
     background work was still running after 500ms
 
 The command doesn't always fail cleanly when it runs out of descriptors.
+END
+
+# It's shown after the damage.
+cat > in/job.sh <<'END'
+limit=$(ulimit -n)
+if [ $limit = 20 ]; then sleep 30 & else echo 'total 42' > out.txt; fi
+END
+expect_exit 1 -s in --from 21 --to 20 --timeout 5s --linger 100ms bash job.sh
+expect_report <<'END'
+Tried limits 21-20, with a timeout of 5s, against 20 healthy runs.
+Healthy output never varied.
+
+Worked: 21
+
+Falsely claimed success: 20
+  at 20: exited with 0 (3 of 3 runs)
+    out.txt is missing
+    background work was still running after 100ms
+
+The command doesn't always fail cleanly when it runs out of descriptors.
+END
+
+# It isn't blamed if some healthy runs leave one too.
+cat > in/job.sh <<'END'
+limit=$(ulimit -n)
+if [ $limit = 20 ] || [ $((RANDOM % 2)) = 0 ]; then sleep 30 & fi
+echo done
+END
+expect_exit 0 -s in --from 21 --to 20 --timeout 5s --linger 100ms --healthy-runs 30 bash job.sh
+expect_report <<'END'
+Tried limits 21-20, with a timeout of 5s, against 30 healthy runs.
+Healthy output never varied.
+Background work was killed after 100ms, so its later output wasn't compared.
+
+Worked: 21-20
+
+No limit made the command crash, hang or falsely claim success.
 END

@@ -89,6 +89,12 @@ expect_exit 0 -s in --from 20 --to 19 ./job 'exit 1'
 expect_line 'Failed honestly: 20-19'
 expect_no_survivors
 
+for linger in 0.001ms 100ms; do
+  expect_exit 1 -s in --from 20 --to 20 --linger $linger ./job 'exit 0'
+  expect_line "    background work was still running after $linger"
+  expect_no_survivors
+done
+
 # The wait for it counts toward the timeout, and doesn't delay the stopping of a run.
 for stall in 'exit 0' wait; do
   expect_exit 1 -s in --from 20 --to 20 --timeout 2s --linger 1h ./job "$stall"

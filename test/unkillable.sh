@@ -46,7 +46,18 @@ for start in 'exec "$HERE/hold" victim' 'setsid --wait "$HERE/hold" victim'; do
   [ -e went_on ] && [ ! -e overlapped ] || fail "$start: the next run didn't wait for the last"
 done
 
-# One that stays ends the test, with no report.
+# One that a finished command leaves gets a line, and counts as background work that was killed.
+hold_for 50
+expect_exit 3 -s in --from 20 --to 20 --timeout 30s ./job '
+  "$HERE/hold" victim > "$HERE/victims" &
+  until [ -s "$HERE/held" ]; do sleep 0.1; done'
+kill $holder
+wait
+expect_line 'Falsely claimed success (unconfirmed): 20'
+expect_line '    background work was still running after 500ms'
+expect_text err "didn't exit in time after they were killed"
+
+# If a stopped run's stays, that ends the test, with no report.
 hold_for 50
 expect_exit 2 -s in --from 20 --to 19 --timeout 2s ./job '"$HERE/hold" victim > "$HERE/victims"; :'
 expect_text err "a run couldn't be killed, so no more were started"
