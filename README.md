@@ -177,6 +177,14 @@ wander. Those that do are reported just when five runs at a limit have the same 
 - The exit code for a report is 0 just when none of its findings is a flaw, and 1 just when a flaw
   is counted three times.
 
+**Background work**
+- A run that exits with 0 is marked as cut short just when the runtime says that it killed processes
+  that were left behind.
+- Without `--linger`, no healthy run that was cut short is accepted.
+- Unless the sweep has noted such a healthy run, a limit at which a run was cut short is listed as a
+  false success, with that as evidence. If it has, no finding has that evidence. The note is made
+  just when a healthy run is cut short, though for the first healthy run that's only tested.
+
 **Starting and stopping a run**
 - A run only starts after its folder has been refreshed. It's asked for with no extra descriptors,
   with both the soft and the hard limit that the sweep chose, and as a process tree that can be
@@ -203,6 +211,8 @@ wander. Those that do are reported just when five runs at a limit have the same 
 - Also on real processes: that a run is stopped if it hangs, floods or waits for the terminal, that
   nothing of it survives, and that no run follows one that can't be killed. The survivors that are
   looked for are the processes that /proc showed just before the kill.
+- That background work gets the time that `--linger` gives, that its killing is noticed, even if it
+  won't die, and that all the rest of it is gone before the next run.
 
 Where the tool may read and write is checked at run time, against the limits in package.stet.
 

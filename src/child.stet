@@ -85,6 +85,12 @@ pub fn run(launch: Launch) -> Run {
       and result.output.stdout.size + result.output.stderr.size <= launch.max_output_bytes
   }
 
+  // A success has killed work just when the runtime says that it killed some.
+  claim if succeeds and result.ending is :exited(0) {
+    last Exec.killed_leftovers returned was_killed
+      and result.work_killed_after == if was_killed { some(launch.linger) } else { none }
+  }
+
   // Death by a signal is never taken for anything harmless, and nor is a failure with a crash line.
   claim if succeeds and last Running.listen returned :killed(_) {
     result.ending is :killed(_) | :stopped(_)
@@ -163,6 +169,10 @@ fn Running.supervise(edit self, timeout: Duration, max_output_bytes: Int) -> End
 
 // Waits for the child to print, to end or to be stopped by the terminal.
 fn Running.listen(edit self, patience: Duration) -> Exec.wait {
+  claim if succeeds and result is :exited(_) {
+    last Exec.killed_leftovers returned was_killed and @was_work_killed == was_killed
+  }
+
   id = @child.id()
   var open = List<exec.Awaited>()
   if @stdout.is_open { open.push(:readable(@stdout.conn)) }

@@ -123,6 +123,7 @@ fn run_afresh(options: Options, command: exec.Command, space: Workspace, request
   claim if succeeds {
     last child.run returned made
       and result.ending == made.ending
+      and result.work_killed_after == made.work_killed_after
       and result.output.stdout == made.output.stdout
       and result.output.stderr == made.output.stderr
   }

@@ -65,6 +65,18 @@ pub type Sweep {
 }
   claim @healthy_runs == 1 + @baseline.others.size
   claim every trial in @trials { is_faithful(trial, @baseline) }
+  claim if @plan.linger is none { @work_killed_after is none }
+  // Killed work is held against just the runs that exited with 0, until a healthy run has some.
+  claim every trial in @trials {
+    every attempt in trial.attempts {
+      (attempt.work_killed_after is not none)
+        == (@work_killed_after is none and is_cut_short(attempt.origin.run))
+    }
+  }
+
+spec fn is_cut_short(made: Run) -> Bool {
+  made.ending is :exited(0) and made.work_killed_after is not none
+}
 
 spec fn is_faithful(trial: Trial, baseline: Baseline) -> Bool {
   (every subject in trial.erratic { baseline.surprises_in(subject) >= 3 })
@@ -122,6 +134,9 @@ pub fn perform<E>(plan: Plan, run: fn(Request) -> Run fails E) -> Sweep {
   claim if succeeds { has_distinct_limits(result.trials) }
   claim if succeeds { result.trials.all(trial => result.is_settled(trial)) }
   claim if succeeds { result.healthy_runs >= plan.healthy_runs }
+
+  // A sweep only outlasts a healthy run that was cut short if the user chose the time.
+  claim if succeeds and plan.linger is none { result.work_killed_after is none }
 
   // The record has as many runs as were made.
   claim if succeeds { ask.calls.size == result.runs_on_record() }
@@ -244,6 +259,21 @@ pub fn Sweep.findings(self) -> List<Finding> {
     }
   }
 
+  // Work that was cut short is never passed over, and never blamed if a healthy run's was too.
+  claim if @work_killed_after is none {
+    every trial in @trials {
+      if trial.attempts.any(attempt => is_cut_short(attempt.origin.run)) {
+        result.any(
+          found => found.limit == trial.limit
+            and found.outcome == :false_success
+            and found.example.work_killed_after is not none
+        )
+      }
+    }
+  } else {
+    result.all(found => found.example.work_killed_after is none)
+  }
+
   // A limit with a flaw is listed under nothing harmless.
   claim if has_distinct_limits(@trials) {
     every one in result {
@@ -289,6 +319,7 @@ fn healthy_run<E>(
   run: fn(Request) -> Run fails E,
 ) -> Run {
   claim if succeeds { result.ending is :exited(0) }
+  claim if succeeds and plan.linger is none { result.work_killed_after is none }
   claim before ask(request, _) { request.limit is none }
   claim if succeeds {
     ask.calls.size == 1 and last ask returned made and identical(result, made)
@@ -320,9 +351,12 @@ fn Sweep.learn<E>(edit self, run: fn(Request) -> Run fails E) {
   claim if succeeds {
     last healthy_run returned made
       and identical(@baseline.others, old @baseline.others + [made.output])
+      and @work_killed_after == (made.work_killed_after else old @work_killed_after)
   }
 
-  @add_healthy(healthy_run(@plan, @healthy_runs + 1, @latest_limit, run))
+  made = healthy_run(@plan, @healthy_runs + 1, @latest_limit, run)
+  if made.work_killed_after is some(time) { @excuse_killed_work(time) }
+  @add_healthy(made)
 }
 
 // What a healthy run shows to vary is excused in earlier trials too.
@@ -330,7 +364,6 @@ fn Sweep.add_healthy(edit self, made: Run) {
   claim identical(@baseline.others, old @baseline.others + [made.output])
   claim has_same_runs(@trials, old @trials)
 
-  if made.work_killed_after is some(time) { @excuse_killed_work(time) }
   @healthy_runs += 1
   @slowest = max(@slowest, made.elapsed)
   @largest_file = max(@largest_file, made.output.largest_file())
@@ -359,6 +392,9 @@ fn Sweep.add_healthy(edit self, made: Run) {
 }
 
 fn Sweep.excuse_killed_work(edit self, time: Duration) {
+  proved require @plan.linger is not none
+  claim has_same_runs(@trials, old @trials)
+
   @work_killed_after = time
   for edit trial in @trials { trial.excuse_killed_work() }
 }

@@ -70,6 +70,7 @@ pub fn aspects_of(differences: [Difference]) -> Set<Aspect> {
 // twice, so there's separate room for those.
 pub fn Attempt.abridge(edit self, earlier: Set<Aspect>) {
   claim @ending == old @ending and @message == old @message and identical(@origin, old @origin)
+  claim @work_killed_after == old @work_killed_after
   claim @differences == first_of_each_kind(old @differences, earlier)
   claim @is_abridged == (old @is_abridged or @differences != old @differences)
 
@@ -160,6 +161,9 @@ pub spec fn Trial.bears_out(self, found: Finding) -> Bool {
     and found.times == @attempts.count(attempt => @had(attempt, found.outcome))
     and found.out_of == @attempts.size
     and (found.outcome != :false_success or found.example.has_evidence())
+    and (found.example.work_killed_after is not none)
+      == (found.outcome == :false_success
+        and @attempts.any(one => one.work_killed_after is not none))
     and @attempts.any(
       attempt => @had(attempt, found.outcome)
         and found.example.ending == attempt.ending
@@ -363,6 +367,7 @@ pub fn Trial.excuse(edit self, varying: Set<Aspect>) {
     @attempts[at].ending == attempt.ending
       and identical(@attempts[at].origin, attempt.origin)
       and @attempts[at].is_abridged == attempt.is_abridged
+      and @attempts[at].work_killed_after == attempt.work_killed_after
       and @attempts[at].differences.all(one => attempt.differences.has(one))
   }
 
@@ -373,5 +378,11 @@ pub fn Trial.excuse(edit self, varying: Set<Aspect>) {
 
 // A healthy run has left work running too.
 pub fn Trial.excuse_killed_work(edit self) {
+  claim identical(self, Trial { ..old self, attempts: @attempts })
+  claim @attempts.size == old @attempts.size
+  claim every at, attempt in old @attempts {
+    identical(@attempts[at], Attempt { ..attempt, work_killed_after: none })
+  }
+
   for edit attempt in @attempts { attempt.work_killed_after = none }
 }
