@@ -16,10 +16,11 @@ import ./workspace { Workspace }
 // Reruns a command with fewer and fewer file descriptors, and reports where it fails cleanly,
 // crashes, hangs or claims success with damaged output.
 //
-// Background work that the command leaves behind gets --linger to finish, and what it prints or
-// writes until then is compared. If a healthy run's has to be killed, the test ends with exit code
-// 2, unless --linger was given. Then the report says so, and blames no limit for leaving work
-// running. If only a limited run's has to be killed, its exit with 0 is a false success.
+// Background work that the command leaves behind gets up to --linger, which has to be more than 0s.
+// What it prints or writes in that time is compared. If any healthy run's has to be killed, the
+// test ends with exit code 2, unless --linger was given. Then the report says so, and blames no
+// limit for leaving work running. If only a limited run's has to be killed, and that run exits with
+// 0, it's a false success.
 data Options {
   samples: cli.File,  // the inputs; each run starts in a fresh copy of this folder
   from: Limit?,  // the highest limit to try (default: 64, doubled until the command works)

@@ -42,6 +42,13 @@ test "background work gets the same time in healthy and limited runs" with scena
   })
 }
 
+test "the help gives --linger and its rules" with scenarios {
+  with_tool(() => {
+    help = run_command("--help").stdout
+    expect help.contains("--linger TIME") and help.contains("unless --linger was given")
+  })
+}
+
 test "a mistake on the command line runs nothing" with scenarios {
   with_tool(() => {
     for (arguments, message) in [

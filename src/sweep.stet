@@ -47,8 +47,7 @@ pub data Request {
 // A run failed with its limit left alone, so nothing can be blamed on the limit.
 pub data Unhealthy { number: Int, after_limit: Int?, attempt: Attempt }
 
-// A healthy run's background work had to be killed, and the user hasn't said how long it should
-// get.
+// A healthy run's background work had to be killed, and the user hasn't chosen a time for it.
 pub data UnfinishedWork { number: Int, killed_after: Duration }
 
 pub type Sweep {
