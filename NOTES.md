@@ -1,10 +1,7 @@
 # Notes
 
 ## Open questions
-- **What if the timeout ends the wait for background work?** The run is then stopped and listed as
-  hung, even if the command itself had exited with 0. That stands if a healthy run leaves work
-  running too, which strains rule 10. It takes a `--linger` that's near or above the timeout. The
-  default timeout could grow to cover `--linger`, but then every real hang would take that long.
+None.
 
 ## Rules that must always hold
 1. If my command exits with 0 and its output is missing or damaged, I'm told.
@@ -21,6 +18,10 @@ begins.
    a finding or the report's third line.
 10. Background work that a healthy run also left running is never blamed on the limit.
 11. Whatever `--linger` is, all of a run that can be killed is gone before the next begins.
+12. When the report says that runs were kept, each flaw in it has just one, which is the run behind
+    its evidence, byte for byte, and no other limited run is there.
+13. Keeping never changes my samples, and never overwrites or removes anything that was there
+    before.
 
 Where damage can't be told from variation, the owner has set these limits on rules 1, 2 and 8:
 - Where healthy runs keep repeating different lines, a repeat needs three runs at a limit.
@@ -48,8 +49,10 @@ Where damage can't be told from variation, the owner has set these limits on rul
   listed under each flaw that it showed, and then under no harmless outcome.
 - If later healthy runs excuse all the differences that were kept of a run with too many, the limit
   is tried again, within its ten runs.
-- A healthy run that fails ends the test with no report, even midway. Healthy runs get five minutes,
-  unless `--timeout` is given.
+- A healthy run that fails ends the test with no report, even midway. Unless `--timeout` is given,
+  healthy runs get five minutes, or twice `--linger` if that's longer.
+- The default timeout is at least twice a given `--linger`, and that isn't rounded. A `--timeout`
+  has to be longer than a given `--linger`, but needn't be longer than the default one.
 - "Never started" means that the program couldn't be executed, or that it exited with 127 and the
   first thing it printed was the dynamic loader's complaint.
 - Death by any signal is a crash, and so are a shell's exit codes for SIGILL, SIGTRAP, SIGABRT,
@@ -71,3 +74,14 @@ Where damage can't be told from variation, the owner has set these limits on rul
 - The files of two runs are held in memory, and comparing text that differs takes some hundreds of
   bytes for each line. A file is read only to 16 MiB past the size of the largest healthy one.
 - Ctrl-C kills the current run and removes the copy. No report is printed.
+- `--keep` changes nothing but the report's last line, unless something can't be saved. A suspect run
+  that couldn't be saved doesn't count as that if it's excused later.
+- The `--keep` folder isn't made or touched until the test is over. Missing folders above it are made
+  with it, and those stay even if it then has to be removed.
+- A `--keep` folder that's new but can't be made counts as something that can't be saved. So does a
+  name in it that something else has taken meanwhile. A link to nothing is refused at the start.
+- Nothing is kept if the report can't be printed, or if a run can't be killed, even a healthy one.
+- In a kept run, a link may lead out if it's absolute, climbs above the copy, goes by way of a link
+  that does either, or has `..` after a name that isn't a folder. Hard links become separate files.
+- If a run removed its whole copy, `files` is empty. If it put anything but a folder in its place,
+  skipped.txt has `.`. A line break in a skipped name is written as `\n`.
