@@ -81,8 +81,8 @@ uncaught exception, for example, is an honest failure.
 The processes that a command leaves behind get `--linger TIME` to finish, in healthy and limited
 runs alike, and are then killed. It's 500ms by default, and has to be more than 0s. The wait ends as
 soon as they're all gone, and what they print or write until then is compared like any other output.
-It counts toward the timeout, so a run that's still waited for by then is stopped as hung. Give a
-long `--linger` a longer `--timeout`.
+It counts toward the timeout, so a run that's still waited for by then is stopped as hung. The
+default timeout is at least twice `--linger`. If you give both, `--timeout` has to be the longer.
 
 If any healthy run's background work has to be killed, even midway through the test:
 

@@ -20,7 +20,8 @@ import ./workspace { Workspace }
 // What it prints or writes in that time is compared. If any healthy run's has to be killed, the
 // test ends with exit code 2, unless --linger was given. Then the report says so, and blames no
 // limit for leaving work running. If only a limited run's has to be killed, and that run exits with
-// 0, it's a false success.
+// 0, it's a false success. A --timeout has to be longer than a given --linger, and the default one
+// is at least twice as long.
 data Options {
   samples: cli.File,  // the inputs; each run starts in a fresh copy of this folder
   from: Limit?,  // the highest limit to try (default: 64, doubled until the command works)
@@ -32,7 +33,14 @@ data Options {
   verbose: Bool,  // log each run as it begins
   program: cli.Setting,
   arguments: cli.Rest,
-} where (from else to) >= to, "--from is below --to"
+}
+  where (from else to) >= to, "--from is below --to",
+    outlasts(timeout, linger), "--timeout has to be longer than --linger"
+
+fn outlasts(timeout: Wait?, linger: Wait?) -> Bool {
+  (some(whole), some(wait)) = (timeout, linger) else return true
+  whole > wait
+}
 
 Options is cli.Cli {
   samples as "-s --samples FOLDER"

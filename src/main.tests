@@ -34,7 +34,12 @@ test "a command that fails with no limit can't be tested" with scenarios {
 }
 
 test "background work gets the same time in healthy and limited runs" with scenarios {
-  (option, linger) = each(("", 500ms), ("--linger 3s", 3s))
+  (option, linger) = each(
+    ("", 500ms),
+    ("--timeout 100ms", 500ms),
+    ("--linger 3s", 3s),
+    ("--linger 3s --timeout 3001ms", 3s),
+  )
   with_tool(() => {
     Exec.register("job", Script {})
     expect run_command("-s in --from 4 {option} job").exit_code == 0
@@ -58,6 +63,8 @@ test "a mistake on the command line runs nothing" with scenarios {
       ("-s in --healthy-runs 1 job", "at least 2"),
       ("-s in --timeout 0s job", "more than 0s"),
       ("-s in --linger 0s job", "more than 0s"),
+      ("-s in --timeout 2s --linger 2s job", "--timeout has to be longer than --linger"),
+      ("-s in --linger 1h --timeout 5s job", "--timeout has to be longer than --linger"),
       ("-s in --max-output 0 job", "at least 1"),
     ] {
       refused = run_command(arguments)

@@ -36,6 +36,10 @@ pub data Plan {
 
 fn Plan.linger_time(self) -> Duration { @linger else default_linger }
 
+fn Plan.timeout_or(self, usual: Duration) -> Duration {
+  @timeout else max(usual, @linger_time() * 2)
+}
+
 // A healthy run has no `limit`. Only the first `max_file_bytes` of each file need to be read.
 pub data Request {
   limit: Int?,
@@ -305,7 +309,7 @@ pub fn Sweep.findings(self) -> List<Finding> {
 }
 
 pub fn Sweep.timeout(self) -> Duration {
-  @plan.timeout else max(min_timeout, (@slowest * timeout_factor).round_up(1s))
+  @plan.timeout_or(max(min_timeout, (@slowest * timeout_factor).round_up(1s)))
 }
 
 // Every run is made through this, so that claims can speak of them.
@@ -324,7 +328,7 @@ fn healthy_run<E>(
     ask.calls.size == 1 and last ask returned made and identical(result, made)
   }
 
-  timeout = plan.timeout else healthy_timeout
+  timeout = plan.timeout_or(healthy_timeout)
   made = ask(Request { limit: none, timeout, linger: plan.linger_time() }, run)
   if made.ending is not :exited(0) {
     fail Unhealthy {

@@ -247,6 +247,24 @@ test "the timeout follows the slowest healthy run, unless it's given" {
   expect perform(Plan { ..plan, timeout: 3s }, _ => Run { elapsed: 2s }).timeout() == 3s
 }
 
+fn timeouts_with_linger(linger: Duration, elapsed: Duration) -> (Duration, Duration) {
+  var healthy = 0s, limited = 0s
+  _ = perform(Plan { ..plan, linger }, request => {
+    if request.limit is none { healthy = request.timeout } else { limited = request.timeout }
+    Run { elapsed }
+  })
+
+  (healthy, limited)
+}
+
+test timeouts_with_linger {
+  2500ms, 1ms => (5m, 5s)
+  2600ms, 1ms => (5m, 5200ms)
+  4s, 1ms     => (5m, 8s)
+  4s, 2s      => (5m, 20s)
+  10m, 1ms    => (20m, 20m)
+}
+
 test "a new date on every line doesn't crowd out damage in the last" {
   var day = 1
   sweep = perform(Plan { ..plan, top: :given(3) }, request => {

@@ -29,7 +29,7 @@ END
 cat > in/job.sh <<'END'
 setsid sh -c 'if [ $(ulimit -n) = 20 ]; then sleep 0.8; seq 30000; else seq 50000; fi' &
 END
-expect_exit 1 -s in --from 21 --to 20 --timeout 5s --linger 1h bash job.sh
+expect_exit 1 -s in --from 21 --to 20 --linger 1h bash job.sh
 expect_line 'Worked: 21'
 expect_line '    standard output has 30,000 lines instead of 50,000'
 

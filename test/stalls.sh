@@ -96,13 +96,13 @@ for linger in 0.001ms 100ms; do
 done
 
 # The wait for it counts toward the timeout, and doesn't delay the stopping of a run.
-for stall in 'exit 0' wait; do
-  expect_exit 1 -s in --from 20 --to 20 --timeout 2s --linger 1h ./job "$stall"
+for stall in 'sleep 1; exit 0' wait; do
+  expect_exit 1 -s in --from 20 --to 20 --timeout 2s --linger 1900ms ./job "$stall"
   expect_line '  at 20: still running after 2s (3 of 3 runs)'
   expect_no_survivors
 done
 
-expect_exit 1 -s in --from 20 --to 20 --timeout 60s --linger 1h ./job 'yes &'
+expect_exit 1 -s in --from 20 --to 20 --linger 1h ./job 'yes &'
 expect_line '  at 20: still printing after 67,108,864 bytes (3 of 3 runs)'
 expect_no_survivors
 
