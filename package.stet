@@ -6,3 +6,4 @@ limits src/main.stet
   may edit $TMPDIR, /tmp
   may run anything
   only src/main may use exec.any_program
+  only src/trees may use FileControl.any_link_in

@@ -5,8 +5,8 @@ import exec { any_argument }
 import file_details
 import io
 import system
-import unix
 import ./outputs { Entry }
+import ./trees
 
 // `scratch` is a private folder, and the only one that's ever changed.
 pub data Workspace { samples: Path, scratch: Path }
@@ -58,60 +58,31 @@ pub fn Workspace.clearing_after<T, E>(self, work: fn() -> T fails E) -> T {
 
 fn Workspace.clear(self) {
   scratch = io.Folder.open_to_edit(@scratch)
-  _ = unlock_all(scratch)
-  for name in scratch.list_names() { scratch.remove_tree(name, durable: false) }
+  trees.remove(scratch, scratch.list_names())
 }
 
 // Reads all that's in the work folder. That's nothing if the run has removed or replaced it.
 pub fn Workspace.entries(self, max_file_bytes: Size = system.no_limit) -> Map<Text, Entry> {
   scratch = io.Folder.open_to_edit(@scratch)
   var entries = Map<Text, Entry>()
-  for (path, details) in unlock_all(scratch) {
-    name = path.strip_prefix("work/") else continue
-    mode = details.mode
-    entries[name] = match details.kind {
-      :file => Entry { kind: :file, mode, bytes: read_start(scratch.open(path), max_file_bytes) }
-      :folder => Entry { kind: :folder, mode }
-      :link => Entry { kind: :link, mode, bytes: file_details.link_target_in(scratch, path) }
-      :pipe | :socket | :char_device | :block_device | :unknown => Entry { kind: :special, mode }
+  trees.with_unlocked(scratch, "work", found => {
+    for (path, details) in found {
+      name = path.strip_prefix("work/") else continue
+      mode = details.mode
+      entries[name] = match details.kind {
+        :file => Entry { kind: :file, mode, bytes: read_start(scratch.open(path), max_file_bytes) }
+        :folder => Entry { kind: :folder, mode }
+        :link => Entry { kind: :link, mode, bytes: file_details.link_target_in(scratch, path) }
+        :pipe | :socket | :char_device | :block_device | :unknown => Entry { kind: :special, mode }
+      }
     }
-  }
+  })
 
   entries
 }
 
 fn read_start(file: io.File, max_bytes: Size) -> List<u8> {
   file.read_exact(0, min(file.size(), max_bytes)) else fail file.error(:changed)
-}
-
-// Makes all that's below `top` readable and removable, whatever modes a run has left. Returns each
-// path with the details that it had before.
-fn unlock_all(top: io.Folder) -> List<(Text, unix.Metadata)> {
-  var found = List<(Text, unix.Metadata)>(), pending = top.list_names().reversed()
-  while pending.pop() is some(path) {
-    details = details_of(top, path)
-    needed = match details.kind {
-      :folder => 0o700
-      :file => 0o400
-      else => 0
-    }
-
-    if (details.mode & needed) != needed {
-      file_details.set_metadata(top, path, mode: details.mode | needed)
-    }
-
-    if details.kind is :folder {
-      for name in reverse top.list_names(path) { pending.push("{path}/{name}") }
-    }
-
-    found.push((path, details))
-  }
-
-  found
-}
-
-fn details_of(top: io.Folder, path: Str) -> unix.Metadata {
-  file_details.metadata_in(top, path) else fail top.error(path, :missing)
 }
 
 // Keeps modes and times, which programs such as make and tar depend on.
@@ -134,9 +105,7 @@ fn copy_tree(source: io.Folder, target: io.Folder) {
 
   // A folder comes after its contents, since its mode may shut them away.
   for entry in reverse entries {
-    details = details_of(source, entry.name)
-    mode: Int? = if details.kind is :link { none } else { details.mode }
-    file_details.set_metadata(target, entry.name, mode, modified: details.modified)
+    trees.set_details(target, entry.name, trees.details_of(source, entry.name))
   }
 
   file_details.set_metadata(target, modified: file_details.metadata_of(source).modified)

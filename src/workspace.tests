@@ -52,8 +52,9 @@ test "a run may lock its files away, or remove its whole folder" {
   file_details.chmod("scratch/work/sub/a", 0)
   file_details.chmod("scratch/work/sub", 0)
   expect space.entries().get("sub/a") == Entry { mode: 0, bytes: "one".bytes }
-  expect file_details.metadata("scratch/work/sub", false)?.mode == 0o700
+  expect file_details.metadata("scratch/work/sub", false)?.mode == 0
 
+  space.refresh()
   io.remove_tree("scratch/work")
   expect space.entries().is_empty()
 }
