@@ -3,6 +3,7 @@ import system
 import ./baseline { Baseline }
 import ./outputs { Aspect, Difference }
 import ./runs { Outcome, Run }
+import ./shelf { Shelf }
 import ./trials { Attempt, Finding, Origin, Trial, are_alike, aspects_of, is_from }
 
 const first_probe = 64
@@ -145,6 +146,7 @@ pub fn perform<E>(plan: Plan, run: fn(Request) -> Run fails E) -> Sweep {
   claim if succeeds { ask.calls.size == result.runs_on_record() }
 
   first = healthy_run(plan, 1, none, run)
+  _ = Shelf.hold(:healthy, first.output)
   var sweep = Sweep {
     plan,
     work_killed_after: first.work_killed_after,
@@ -331,6 +333,7 @@ fn healthy_run<E>(
   timeout = plan.timeout_or(healthy_timeout)
   made = ask(Request { limit: none, timeout, linger: plan.linger_time() }, run)
   if made.ending is not :exited(0) {
+    _ = Shelf.hold(:unhealthy, made.output)
     fail Unhealthy {
       number,
       after_limit,
@@ -339,6 +342,7 @@ fn healthy_run<E>(
   }
 
   if plan.linger is none and made.work_killed_after is some(killed_after) {
+    _ = Shelf.hold(:unhealthy, made.output)
     fail UnfinishedWork { number, killed_after }
   }
 
@@ -491,7 +495,17 @@ fn Sweep.try_limit<E>(edit self, limit: Int, run: fn(Request) -> Run fails E) ->
   at = @trials.size
   @trials.push(Trial { limit, erratic: @baseline.erratic(), wandering: @baseline.wandering() })
   while @is_open(at) { @advance(at, run) }
+  release_if_cleared(@trials[at])
   @trials[at].times(:worked) == @trials[at].attempts.size
+}
+
+// Where output varies, most runs may be suspect, which is too many to hold. Healthy runs only ever
+// excuse, so a limit that's settled with no false success never comes to have one.
+fn release_if_cleared(settled: Trial) {
+  if settled.times(:false_success) > 0 { return }
+  for index, attempt in settled.attempts {
+    if attempt.ending is :exited(0) { _ = Shelf.release(:limited(settled.limit, index)) }
+  }
 }
 
 // A later healthy run can explain some of a trial's flaws, and leave the others unconfirmed again.
@@ -592,6 +606,9 @@ fn Sweep.add_limited(edit self, at: Int, made: Run) {
     work_killed_after: if should_finish { made.work_killed_after } else { none },
     origin: proof_only(origin),
   })
+
+  index = @trials[at].attempts.size - 1
+  if @trials[at].may_be_example(index) { _ = Shelf.hold(:limited(limit, index), made.output) }
 }
 
 fn Sweep.abridge_latest(edit self, at: Int) {

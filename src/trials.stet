@@ -115,7 +115,14 @@ pub data Trial {
 }
 
 // An outcome that `times` of a limit's runs had. The differences in `example` are all damage.
-pub data Finding { limit: Int, outcome: Outcome, times: Int, out_of: Int, example: Attempt }
+pub data Finding {
+  limit: Int,
+  outcome: Outcome,
+  times: Int,
+  out_of: Int,
+  example: Attempt,
+  example_index: Int,  // which of the limit's runs that is
+}
 
 pub fn Finding.is_unconfirmed(self) -> Bool {
   claim result == (@outcome is :crashed | :hung | :false_success and @times < 3)
@@ -285,7 +292,8 @@ pub fn Trial.finding(self, outcome: Outcome) -> Finding? {
 
   outcomes = @outcomes()
   if not outcome.is_flaw and outcomes.any(one => one.is_flaw) { return none }
-  first = @attempts[try outcomes.find(outcome)]
+  example_index = try outcomes.find(outcome)
+  first = @attempts[example_index]
   index = @index()
   damage = first.differences.filter(one => @is_damage(one.aspect, index))
 
@@ -298,7 +306,14 @@ pub fn Trial.finding(self, outcome: Outcome) -> Finding? {
     work_killed_after: if outcome is :false_success { killed?.work_killed_after } else { none },
   }
 
-  Finding { limit: @limit, outcome, times: @times(outcome), out_of: @attempts.size, example }
+  Finding {
+    limit: @limit,
+    outcome,
+    times: @times(outcome),
+    out_of: @attempts.size,
+    example,
+    example_index,
+  }
 }
 
 pub fn Trial.findings(self) -> List<Finding> {
@@ -317,6 +332,16 @@ pub fn Trial.findings(self) -> List<Finding> {
 pub fn Trial.is_suspect(self) -> Bool {
   latest = @attempts.last() else return false
   runs.classify(latest.ending, is_damaged: latest.has_evidence()).is_flaw
+}
+
+// Whether this run is, or may come to be, the example of a flaw. That's the first run to have the
+// flaw, but a false success may be excused later, and then the next takes its place.
+pub fn Trial.may_be_example(self, index: Int) -> Bool {
+  attempt = @attempts[index]
+  if attempt.ending is :exited(0) { return attempt.has_evidence() }
+  outcome = runs.classify(attempt.ending, is_damaged: false)
+  outcome.is_flaw
+    and @attempts[..index].all(one => runs.classify(one.ending, is_damaged: false) != outcome)
 }
 
 pub fn Trial.needs_attempt(self) -> Bool {
