@@ -81,6 +81,17 @@ pub fn Workspace.entries(self, max_file_bytes: Size = system.no_limit) -> Map<Te
   entries
 }
 
+// Copies the work folder into the empty folder `target`, and returns the paths that were left out.
+pub fn Workspace.copy_work(self, target: io.Folder) -> List<Text> {
+  trees.duplicate(io.Folder.open_to_edit(@scratch), "work", target)
+}
+
+// Returns how many bytes of disk the work folder takes.
+pub fn Workspace.work_size(self) -> Int {
+  scratch = io.Folder.open_to_edit(@scratch)
+  trees.with_unlocked(scratch, "work", found => found.sum(((_, details)) => details.blocks * 512))
+}
+
 fn read_start(file: io.File, max_bytes: Size) -> List<u8> {
   file.read_exact(0, min(file.size(), max_bytes)) else fail file.error(:changed)
 }
