@@ -31,9 +31,13 @@ fn flaw_name(limit: Int, outcome: Outcome) -> Text { "{limit}-{outcome.name.repl
 
 pub data Destination { folder: Path, samples: Path }
 
-pub table Unusable | reason: Str {
+pub table Unusable | reason: LogLine {
   among_samples    | "it can't be the samples folder or inside it"
   in_use           | "it has to be a new or empty folder"
+}
+
+pub Unusable is Shown {
+  fn text(self) -> LogLine { @reason }
 }
 
 pub fn Destination.check(self) {

@@ -15,11 +15,15 @@ pub type Keeper {
 }
 
 // Does the work, and drops what's still held however that ends.
-pub fn with_keeper<T: Owned>(space: Workspace, work: fn(edit Keeper) -> T) -> T {
+pub fn with_keeper<T: Owned, E>(space: Workspace, work: fn(edit Keeper) -> T fails E) -> T {
   io.with_temp_folder(store => {
     var keeper = Keeper { space, store }
-    outcome = work(edit keeper)
-    tasks.uncanceled(forever, () => keeper.discard(_ => true))
+    outcome = work(edit keeper) catch e {
+      keeper.discard(_ => true)
+      fail e
+    }
+
+    keeper.discard(_ => true)
     outcome
   })
 }
@@ -81,8 +85,8 @@ fn listing(paths: [Text]) -> List<u8> {
 
 // What can't be removed is tried again along with the temporary folder, and is logged if it stays.
 fn Keeper.discard(self, is_unwanted: fn(Str) -> Bool) {
-  {
+  tasks.uncanceled(forever, () => {
     store = io.Folder.open_to_edit(@store)
     trees.remove(store, store.list_names().filter(name => is_unwanted(name)))
-  } catch _ {}
+  }) catch _ {}
 }

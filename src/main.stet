@@ -8,8 +8,11 @@ import system
 import tasks
 import unix
 import ./child { Launch }
+import ./delivery { Destination, Exhibit }
+import ./keeper { Keeper }
 import ./report
 import ./runs { Run }
+import ./shelf { Shelf }
 import ./sweep { Plan, Request, Sweep }
 import ./workspace { Workspace }
 
@@ -22,6 +25,10 @@ import ./workspace { Workspace }
 // limit for leaving work running. If only a limited run's has to be killed, and that run exits with
 // 0, it's a false success. A --timeout has to be longer than a given --linger, and the default one
 // is at least twice as long.
+//
+// The folder for --keep has to be new or empty, and outside the samples. It gets report.txt, the
+// first healthy run as `healthy`, and the run behind each flaw, named like `19-crashed`. A healthy
+// run that ends the test is kept as `unhealthy`. Each has its stdout, stderr and files.
 data Options {
   samples: cli.File,  // the inputs; each run starts in a fresh copy of this folder
   from: Limit?,  // the highest limit to try (default: 64, doubled until the command works)
@@ -30,6 +37,7 @@ data Options {
   timeout: Wait?,  // when a run counts as hung (default: 10 times a healthy run, at least 5s)
   linger: Wait?,  // how long background work gets to finish, within the timeout (default: 500ms)
   max_output: Mebibytes = 64,  // how much a run may print before it counts as endless
+  keep: cli.File?,  // where to save the report and the runs that went wrong
   verbose: Bool,  // log each run as it begins
   program: cli.Setting,
   arguments: cli.Rest,
@@ -45,6 +53,7 @@ fn outlasts(timeout: Wait?, linger: Wait?) -> Bool {
 Options is cli.Cli {
   samples as "-s --samples FOLDER"
   max_output as "--max-output MIB"
+  keep as "--keep FOLDER"
   verbose as "-v --verbose"
   program as "PROGRAM"
   arguments as "ARG"
@@ -161,9 +170,73 @@ fn run_afresh(options: Options, command: exec.Command, space: Workspace, request
   made
 }
 
-fn sweep_limits(options: Options) -> Sweep {
+// How a test ended. `text` is its report, or else says which healthy run ended it.
+data Conclusion { text: Text, exit_code: u8, exhibits: List<Exhibit> }
+
+fn Conclusion.has_report(self) -> Bool { @exit_code != untestable_exit_code }
+
+fn Conclusion.tell(self) -> u8 {
+  if not @has_report() { return complain(@text) }
+  Console.print(@text)
+  @exit_code
+}
+
+fn complain(message: Str) -> u8 {
+  if not tasks.is_canceled() { io.print_error("fdlimit: {message}") }
+  untestable_exit_code
+}
+
+fn conclude(options: Options, plan: Plan, command: exec.Command, space: Workspace) -> Conclusion {
+  done = space.clearing_after(
+    () => sweep.perform(plan, request => run_afresh(options, command, space, request))
+  ) catch e {
+    return match e {
+      sweep.Unhealthy(run) => ended_by_healthy_run(run.number, report.of_unhealthy(run))
+      sweep.UnfinishedWork(run) => ended_by_healthy_run(run.number, report.of_unfinished_work(run))
+      else => fail e
+    }
+  }
+
+  findings = done.findings()
+  Conclusion {
+    text: report.of_sweep(done),
+    exit_code: report.verdict(findings).exit_code,
+    exhibits: delivery.exhibits_for(findings),
+  }
+}
+
+fn ended_by_healthy_run(number: Int, text: Str) -> Conclusion {
+  exhibits = delivery.exhibits_for_unhealthy(number)
+  Conclusion { text, exit_code: untestable_exit_code, exhibits }
+}
+
+fn Conclusion.keep_and_tell(self, held: Keeper, destination: Destination, folder_name: Str) -> u8 {
+  last_line = report.of_kept(@exhibits.size, folder_name)
+  whole = concat([@text, "\n", system.raw_name_bytes(last_line), "\n"])
+  receipt = destination.deliver(held, @exhibits, if @has_report() { whole } else { none }) catch e {
+    if not tasks.is_canceled() { _ = @tell() }
+    return complain("--keep {folder_name}: nothing was saved: {e}")
+  }
+
+  if not @has_report() {
+    io.print_error("fdlimit: {@text}\n{last_line}")
+    return @exit_code
+  }
+
+  Stdout.write(whole)
+  if Stdout.flush() is :failed(reason) and reason != :busy { receipt.take_back() }
+  @exit_code
+}
+
+fn test_command(options: Options) -> u8 {
   plan = plan_for(options)
   samples = options.samples.path()
+  if options.keep is some(folder) {
+    Destination { folder: folder.path(), samples }.check() catch e {
+      return complain("--keep {folder.text()}: {e}")
+    }
+  }
+
   if io.is_within(io.temp_folder(), samples) {
     fail error.other("the samples would be copied into themselves, so set TMPDIR to another folder")
   }
@@ -171,30 +244,25 @@ fn sweep_limits(options: Options) -> Sweep {
   command = command_for(options.program.text(), options.arguments.texts(), samples)
   io.with_temp_folder(scratch => {
     space = Workspace { samples, scratch }
-    space.clearing_after(
-      () => sweep.perform(plan, request => run_afresh(options, command, space, request))
-    )
+    folder = options.keep else return conclude(options, plan, command, space).tell()
+    keeper.with_keeper(space, (edit held) => {
+      conclusion = with Shelf = edit held { conclude(options, plan, command, space) }
+      conclusion.keep_and_tell(held, Destination { folder: folder.path(), samples }, folder.text())
+    })
   })
 }
 
 fn test_and_report(options: Options) -> u8 {
-  done = sweep_limits(options) catch e {
-    if tasks.is_canceled() { return untestable_exit_code }
+  test_command(options) catch e {
     message: Text = match e {
-      sweep.Unhealthy(failure) => report.of_unhealthy(failure)
-      sweep.UnfinishedWork(failure) => report.of_unfinished_work(failure)
       workspace.Uncopyable(sample) => "the sample {sample.path} {sample.reason}"
       child.Aborted(reason) => reason.message
       io.Error(failure) => failure.unquoted()
       error.Error(failure) => "{failure}"
     }
 
-    io.print_error("fdlimit: {message}")
-    return untestable_exit_code
+    complain(message)
   }
-
-  Console.print(report.of_sweep(done))
-  report.verdict(done.findings()).exit_code
 }
 
 fn main() -> u8 {

@@ -1,6 +1,6 @@
 // These tests run the real main on a simulated machine. The scripts in test/ use real processes.
 import exec { Script }
-import server/scenarios { CommandResult, run_command }
+import server/scenarios { CommandResult, main_host, read_file, run_command }
 
 fn with_tool(scene: fn()) {
   scenarios.run(main, autostart: false, files: [("in/a", "a\n")], scene)
@@ -65,6 +65,8 @@ test "a mistake on the command line runs nothing" with scenarios {
       ("-s in --linger 0s job", "more than 0s"),
       ("-s in --timeout 2s --linger 2s job", "--timeout has to be longer than --linger"),
       ("-s in --linger 1h --timeout 5s job", "--timeout has to be longer than --linger"),
+      ("-s in --keep . job", "--keep .: it has to be a new or empty folder"),
+      ("-s in --keep in/../in/ev job", "--keep in/../in/ev: it can't be the samples folder"),
       ("-s in --max-output 0 job", "at least 1"),
     ] {
       refused = run_command(arguments)
@@ -115,5 +117,49 @@ test "work that's cut short is always told of, and only blamed if no healthy run
     expect lines.has("    background work was still running after 500ms") == is_blamed
     expect lines.has("Worked: 5-3") == not is_blamed
     expect told.exit_code == if not is_blamed { 0 } else if is_confirmed { 1 } else { 3 }
+  })
+}
+
+test "--keep adds a last line to the report, and saves that and the healthy run" with scenarios {
+  with_tool(() => {
+    Exec.register("job", Script { steps: [:stdout("done\n")] })
+    plain = run_command("-s in --from 5 --linger 4s job").stdout
+    expect plain.starts_with("Tried limits 5-3, with a timeout of 8s,")
+    stdout = "{plain}Kept 1 run in ./ev/.\n"
+    expect run_command("-s in --from 5 --linger 4s --keep ./ev/ job") == CommandResult { stdout }
+    saved = ["report.txt", "healthy/stdout", "healthy/stderr", "healthy/files/a"]
+    expect saved.filter_map(path => read_file("ev/{path}")) == [stdout, "done\n", "", "a\n"]
+    expect run_command("--help").stdout.contains("--keep FOLDER")
+  })
+}
+
+test "a healthy run whose background work ends the test is kept" with scenarios {
+  (number, count) = each((1, "1 run"), (3, "2 runs"))
+  with_tool(() => {
+    for run in 1..=number {
+      Exec.register_once("job", Script { steps: [:stdout("{run}")] })
+      Exec.killed_leftovers.answer_next(run == number)
+    }
+
+    told = run_command("-s in --keep ev job")
+    expect told.exit_code == 2 and told.stdout == ""
+    expect told.stderr.ends_with("lets the test go on.\nKept {count} in ev.\n")
+    expect read_file("ev/unhealthy/stdout") == "{number}"
+    expect read_file("ev/healthy/stdout") == if number == 1 { none } else { some("1") }
+    expect read_file("ev/report.txt") is none
+  })
+}
+
+test "on a full disk, the test ends as without --keep, and then says why" with scenarios {
+  code = each(0, 1)
+  with_tool(() => {
+    Exec.register("job", Script { code, steps: [:stdout("x".repeat(50_000))] })
+    main_host().edit_disk(disk => { disk.free_bytes = 20_000 })
+    plain = run_command("-s in --from 4 job")
+    told = run_command("-s in --from 4 --keep ev job")
+    expect told.exit_code == 2 and told.stdout == plain.stdout
+    expect told.stderr.contains("{plain.stderr}fdlimit: --keep ev: nothing was saved: ")
+    expect told.stderr.ends_with("healthy/stdout\": the disk is full\n")
+    expect not main_host().edit_disk(disk => disk.is_folder("ev"))
   })
 }

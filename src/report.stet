@@ -70,6 +70,10 @@ pub fn of_unfinished_work(failure: UnfinishedWork) -> Text {
   ])
 }
 
+pub fn of_kept(count: Int, folder: Str) -> Text {
+  "Kept {count} {if count == 1 { "run" } else { "runs" }} in {folder}."
+}
+
 // The lines quote what the command printed, which mustn't control the reader's terminal.
 fn printable(lines: [Text]) -> Text {
   lines.map(line => printf.replace_control_chars(line)).join("\n")

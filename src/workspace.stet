@@ -46,7 +46,7 @@ pub fn Workspace.refresh(self) {
 }
 
 // Does the work, and empties the scratch folder however that ends.
-pub fn Workspace.clearing_after<T, E>(self, work: fn() -> T fails E) -> T {
+pub fn Workspace.clearing_after<T, E>(self, work: fn() -> T fails E | io.Error) -> T {
   outcome = work() catch e {
     as_cleanup(() => @clear())
     fail e

@@ -36,3 +36,9 @@ expect_line() {
 expect_report() {
   diff - out || fail "the report isn't as expected"
 }
+
+# Checks all the names in a folder, which are given in byte order.
+expect_names() {
+  [ -d "$1" ] && [ "$(echo $(LC_ALL=C ls -A "$1"))" = "$2" ] ||
+    fail "expected '$2' in $1, but found '$(ls -A "$1")'"
+}
