@@ -12,6 +12,23 @@ import ./trials { Finding }
 pub data Exhibit { id: RunId, name: Text }
 
 pub fn exhibits_for(findings: [Finding]) -> List<Exhibit> {
+  // Each flaw has the run behind its evidence, and the only other is the healthy one.
+  claim every found in findings {
+    if found.outcome is :crashed | :hung | :false_success {
+      result.any(one => one.id == :limited(found.limit, found.example_index))
+    }
+  }
+
+  claim result.size == 1 + findings.count(found => found.outcome.is_flaw)
+    and result[0].id == :healthy
+  claim every one in result {
+    one.id == :healthy
+      or findings.any(
+        found => found.outcome is :crashed | :hung | :false_success
+          and one.id == :limited(found.limit, found.example_index)
+      )
+  }
+
   flaws = findings.filter(found => found.outcome.is_flaw)
   [first_healthy()] + flaws.map(found => Exhibit {
     id: :limited(found.limit, found.example_index),

@@ -594,6 +594,12 @@ fn Sweep.add_limited(edit self, at: Int, made: Run) {
     and added.origin.differences
       == if made.ending is :exited(0) { (old @baseline).unexplained(made.output) } else { [] }
 
+  // A run is set aside with its own output, under the place that it has in the record.
+  claim before Shelf.hold(id, output) {
+    id == :limited((old @trials)[at].limit, (old @trials)[at].attempts.size)
+      and identical(output, made.output)
+  }
+
   limit = @trials[at].limit
   @latest_limit = limit
   differences = if made.ending is :exited(0) { @baseline.unexplained(made.output) } else { [] }

@@ -171,11 +171,11 @@ pub spec fn Trial.bears_out(self, found: Finding) -> Bool {
     and (found.example.work_killed_after is not none)
       == (found.outcome == :false_success
         and @attempts.any(one => one.work_killed_after is not none))
-    and @attempts.any(
-      attempt => @had(attempt, found.outcome)
-        and found.example.ending == attempt.ending
-        and found.example.differences.all(one => attempt.differences.has(one))
-    )
+    and @attempts.get(found.example_index) is some(shown)
+    and @had(shown, found.outcome)
+    and found.example.ending == shown.ending
+    and found.example.message == shown.message
+    and found.example.differences.all(one => shown.differences.has(one))
 }
 
 // The aspects in which each run differed. A run may have thousands, too many to search for each.
