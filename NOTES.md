@@ -69,17 +69,18 @@ Where damage can't be told from variation, the owner has set these limits on rul
 - Arguments are passed as they are, so one with an absolute path to a sample names the original.
 - The copy keeps modes, modification times and links that stay inside it. Hard links become separate
   files. Samples with a pipe, a socket, a device or a link that may lead out are refused.
-- `--samples` can't name a link that's in the temporary folder and leads out of it.
+- `--samples` and `--keep` can't name a link that's in the temporary folder and leads out of it.
 - Output that depends on the limit by design, as that of `ulimit -n` does, counts as damaged.
 - The files of two runs are held in memory, and comparing text that differs takes some hundreds of
   bytes for each line. A file is read only to 16 MiB past the size of the largest healthy one.
 - Ctrl-C kills the current run and removes the copy. No report is printed.
-- `--keep` changes nothing but the report's last line, unless something can't be saved. A suspect run
-  that couldn't be saved doesn't count as that if it's excused later.
-- The `--keep` folder isn't made or touched until the test is over. Missing folders above it are made
-  with it, and those stay even if it then has to be removed.
+- `--keep` changes nothing but the report's last line, unless something can't be saved. A suspect
+  run that couldn't be saved doesn't count as that if it's excused later.
+- The `--keep` folder isn't made or touched until the test is over. Missing folders above it are
+  made with it, and those stay even if it then has to be removed.
 - A `--keep` folder that's new but can't be made counts as something that can't be saved. So does a
-  name in it that something else has taken meanwhile. A link to nothing is refused at the start.
+  name in it that something else has taken meanwhile. A link to nothing, or a path that can't be
+  looked up, is refused at the start.
 - Nothing is kept if the report can't be printed, or if a run can't be killed, even a healthy one.
 - In a kept run, a link may lead out if it's absolute, climbs above the copy, goes by way of a link
   that does either, or has `..` after a name that isn't a folder. Hard links become separate files.

@@ -15,7 +15,7 @@ the copy is neither reset nor compared. `--help` lists the options.
 |-|-|
 | 0 | At every limit the command worked, never started or failed honestly |
 | 1 | It crashed, hung or falsely claimed success, at least three times at one limit |
-| 2 | It couldn't be tested, or the command line was wrong |
+| 2 | It couldn't be tested, the command line was wrong, or `--keep` couldn't save something |
 | 3 | It went wrong, but too seldom to blame on the limit |
 
 ## Try it on a flawed command
@@ -63,6 +63,38 @@ samples/count.py has a flaw that's easy to write by accident:
 
 Name the real program, as that does. A wrapper script may need more descriptors than your code, and
 then it fails first.
+
+## Keep the runs that went wrong
+
+`--keep FOLDER` saves the runs behind the report, so that you can compare one with a healthy run:
+
+    tmp/fdlimit --samples samples/inputs --keep tmp/ev tmp/merge mixed a.txt b.txt c.txt d.txt
+    diff -r --no-dereference tmp/ev/healthy tmp/ev/7-false-success
+
+The folder has to be new or empty, and neither the samples folder nor inside it. The report gains a
+last line, such as `Kept 4 runs in tmp/ev.`, and the folder gets:
+
+- `report.txt`, the report as it's printed.
+- `healthy`, the first healthy run.
+- One run for each flaw at each limit, confirmed or not, named like `7-false-success`, `6-hung` or
+  `5-crashed`. It's the run whose evidence the report shows, or if that draws on several, the one
+  whose damage it shows.
+
+Each run is a folder with:
+
+- `stdout` and `stderr`. A run that was stopped has what was captured until then.
+- `files`, the copy of the samples as the run left it, with whole files, modes, modification times,
+  empty folders and the links that stay inside.
+- `skipped.txt`, if pipes, sockets, devices or links that may lead out were left out of `files`. It
+  has their paths, one to a line, in byte order.
+
+If a healthy run fails, or its background work ends the test, there's no report. That run is kept as
+`unhealthy`, beside `healthy` if it wasn't the first, and the message ends with the `Kept` line.
+
+If something can't be saved, the report is printed without that line, standard error says why, and
+the exit code is 2. Then, as after Ctrl-C or any other ending without a report, the folder is left
+absent or empty, as it was. Until the test is over, runs that may be wanted are held in the
+temporary folder, so set TMPDIR to a disk that has room for them.
 
 ## How a crash is recognized
 
@@ -185,6 +217,14 @@ wander. Those that do are reported just when five runs at a limit have the same 
   false success, with that as evidence. If it has, no finding has that evidence. The note is made
   just when a healthy run is cut short, though for the first healthy run that's only tested.
 
+**Keeping runs**
+- A finding names one of its limit's runs. That run had the outcome, and the ending, the message and
+  the damage in the finding are its own.
+- The runs that are chosen for a report are the healthy one and, for each flaw, the one that it
+  names. That they're then held and saved is only tested.
+- A limited run is only set aside with its own output, and under its own place in the record.
+- Checking the `--keep` folder changes no file.
+
 **Starting and stopping a run**
 - A run only starts after its folder has been refreshed. It's asked for with no extra descriptors,
   with both the soft and the hard limit that the sweep chose, and as a process tree that can be
@@ -213,6 +253,9 @@ wander. Those that do are reported just when five runs at a limit have the same 
   looked for are the processes that /proc showed just before the kill.
 - That background work gets the time that `--linger` gives, that its killing is noticed, even if it
   won't die, and that all the rest of it is gone before the next run.
+- With `--keep`: that a chosen run is still held at the end, whatever was excused meanwhile, that
+  it's saved whole under the right name, and that the samples and all else that was there are left
+  alone. Also that the folder is left as it was found, wherever the disk fails, and after a signal.
 
 Where the tool may read and write is checked at run time, against the limits in package.stet.
 
