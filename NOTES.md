@@ -22,6 +22,8 @@ begins.
     its evidence, byte for byte, and no other limited run is there.
 13. Keeping never changes my samples, and never overwrites or removes anything that was there
     before.
+14. Every run is given the same input, whole and from its first byte, however much of it an earlier
+    run read.
 
 Where damage can't be told from variation, the owner has set these limits on rules 1, 2 and 8:
 - Where healthy runs keep repeating different lines, a repeat needs three runs at a limit.
@@ -64,7 +66,13 @@ Where damage can't be told from variation, the owner has set these limits on rul
   report.
 - A false success shows the damage of its first run, and killed work if any of its runs had some.
 - The report spells times its own way, so `--linger 1500ms` is shown as `1.5s`.
-- A command gets /dev/null as its input, an empty TMPDIR of its own, and no core files.
+- A command gets an empty TMPDIR of its own, and no core files.
+- The `--input` file is read once, before the first run, so a later change to it reaches no run. If
+  there's no room to copy it then, that's refused as an unreadable file is.
+- Each run's standard input is a copy of its own, so writing to /dev/stdin changes neither the
+  original nor what the next run reads. It has the original's modification time and mode, except that
+  its owner can always read it. A hung run shows it as `input`, beside the copy of the samples.
+- `--input -` is refused, and so is `--input /dev/null`, which isn't a regular file.
 - A relative path to the program is looked for from the current folder, and then in the copy.
 - Arguments are passed as they are, so one with an absolute path to a sample names the original.
 - The copy keeps modes, modification times and links that stay inside it. Hard links become separate
