@@ -15,6 +15,7 @@ pub data Launch {
   command: exec.Command,
   folder: Path,
   temp_folder: Text,  // an absolute path
+  input: Path?,       // the file for its standard input, which is otherwise /dev/null
   limit: Int?,
   timeout: Duration,
   linger: Duration,  // how long the processes that it leaves behind get, within the timeout
@@ -36,12 +37,21 @@ spec fn is_limited_to(asked: exec.Start, limit: Int?) -> Bool {
   }
 }
 
+// A file that's given by its name is opened anew, so it shares no position with an earlier run.
+spec fn has_input(asked: exec.Start, input: Path?) -> Bool {
+  match input {
+    some(file) => asked.input is :file(opened, :read) and identical(opened, file)
+    none => asked.input is :discard
+  }
+}
+
 fn Launch.start(self) -> exec.StartResult {
   claim before exec.start(_, asked) {
     asked.extra_fds.is_empty() and not asked.passes_inherited_fds and asked.group == :tree(@linger)
   }
 
   claim before exec.start(_, asked) { is_limited_to(asked, @limit) }
+  claim before exec.start(_, asked) { has_input(asked, @input) }
 
   // A core file for each crash would be slow to write.
   var limits: List<exec.ResourceLimit> = [exec.ResourceLimit { resource: :core, soft: 0, hard: 0 }]
@@ -52,7 +62,8 @@ fn Launch.start(self) -> exec.StartResult {
   }
 
   options = exec.Start {
-    input: :discard,
+    input: if @input is some(file) { :file(file, :read) } else { :discard },
+    input_permit: exec.any_input(),
     output: :pipe,
     error: :pipe,
     folder: @folder,
@@ -67,7 +78,9 @@ fn Launch.start(self) -> exec.StartResult {
 // The result has what the command printed, but none of its files.
 pub fn run(launch: Launch) -> Run {
   claim before Launch.start(started) {
-    started.limit == launch.limit and started.linger == launch.linger
+    started.limit == launch.limit
+      and started.linger == launch.linger
+      and identical(started.input, launch.input)
   }
 
   claim Launch.start.calls.size <= 1

@@ -6,13 +6,19 @@ import unix { FakeProcess }
 with Exec, Scripts = FakeExec.new(), Net = FakeStreams.new(), Process = FakeProcess.new()
 with Fs, Disk, FileInfo, FileControl = FakeDisk.new()
 
-fn run_script(script: Script, limit: Int? = 7, max_output_bytes: Int = 10) -> Run {
+fn run_script(
+  script: Script,
+  limit: Int? = 7,
+  max_output_bytes: Int = 10,
+  input: Path? = none,
+) -> Run {
   Exec.register("job", script)
   command = exec.any_program("job")
   run(Launch {
     command,
     folder: "/work",
     temp_folder: "/tmp",
+    input,
     limit,
     timeout: 2s,
     linger: 300ms,
@@ -37,6 +43,14 @@ test "only a limited run has its limit set" {
   })
 
   expect not Exec.start_settings[1].limits.any(limit => limit.resource == :files)
+}
+
+test "a run reads the file that it's given, or else nothing" {
+  io.save("/lines", "one\n")
+  _ = run_script(Script {}, input: "/lines")
+  _ = run_script(Script {})
+  expect Exec.start_settings[0].input is :file(path, :read) and path.display() == "/lines"
+  expect Exec.start_settings[1].input is :discard
 }
 
 test "a run that hangs is killed at its timeout" {

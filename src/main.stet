@@ -160,6 +160,7 @@ fn run_afresh(options: Options, command: exec.Command, space: Workspace, request
     command,
     folder: space.work_folder(),
     temp_folder: io.real_path(space.temp_folder()),
+    input: none,
     limit: request.limit,
     timeout: request.timeout,
     linger: request.linger,
