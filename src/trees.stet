@@ -119,7 +119,7 @@ fn layout_of(top: io.Folder, found: [(Text, Metadata)]) -> Layout {
 }
 
 // Zeros aren't written, since a file with holes may be larger than the disk.
-fn copy_file(source: io.File, take target: io.File) {
+pub fn copy_file(source: io.File, take target: io.File) {
   var size = 0
   source.read_with(chunk => {
     if chunk.any(byte => byte != 0) { target.write_at(size, chunk) }
