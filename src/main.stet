@@ -9,6 +9,7 @@ import tasks
 import unix
 import ./child { Launch }
 import ./delivery { Destination, Exhibit }
+import ./inputs
 import ./keeper { Keeper }
 import ./report
 import ./runs { Run }
@@ -18,6 +19,9 @@ import ./workspace { Workspace }
 
 // Reruns a command with fewer and fewer file descriptors, and reports where it fails cleanly,
 // crashes, hangs or claims success with damaged output.
+//
+// The command's standard input is /dev/null, unless --input names a regular file. Then every run
+// gets a fresh copy of that, open for reading at its first byte.
 //
 // Background work that the command leaves behind gets up to --linger, which has to be more than 0s.
 // What it prints or writes in that time is compared. If any healthy run's has to be killed, the
@@ -31,6 +35,7 @@ import ./workspace { Workspace }
 // run that ends the test is kept as `unhealthy`. Each has its stdout, stderr and files.
 data Options {
   samples: cli.File,  // the inputs; each run starts in a fresh copy of this folder
+  input: cli.File?,  // the command's standard input (default: /dev/null)
   from: Limit?,  // the highest limit to try (default: 64, doubled until the command works)
   to: Limit = 3,  // the lowest limit to try
   healthy_runs: HealthyRuns = 5,  // how many normal runs to learn from first
@@ -52,6 +57,7 @@ fn outlasts(timeout: Wait?, linger: Wait?) -> Bool {
 
 Options is cli.Cli {
   samples as "-s --samples FOLDER"
+  input as "--input FILE"
   max_output as "--max-output MIB"
   keep as "--keep FOLDER"
   verbose as "-v --verbose"
@@ -160,7 +166,7 @@ fn run_afresh(options: Options, command: exec.Command, space: Workspace, request
     command,
     folder: space.work_folder(),
     temp_folder: io.real_path(space.temp_folder()),
-    input: none,
+    input: if space.input is none { none } else { space.input_copy() },
     limit: request.limit,
     timeout: request.timeout,
     linger: request.linger,
@@ -243,20 +249,21 @@ fn test_command(options: Options) -> u8 {
   }
 
   command = command_for(options.program.text(), options.arguments.texts(), samples)
-  io.with_temp_folder(scratch => {
-    space = Workspace { samples, scratch }
+  inputs.with_snapshot(options.input?.path(), input => io.with_temp_folder(scratch => {
+    space = Workspace { samples, scratch, input }
     folder = options.keep else return conclude(options, plan, command, space).tell()
     keeper.with_keeper(space, (edit held) => {
       conclusion = with Shelf = edit held { conclude(options, plan, command, space) }
       conclusion.keep_and_tell(held, Destination { folder: folder.path(), samples }, folder.text())
     })
-  })
+  }))
 }
 
 fn test_and_report(options: Options) -> u8 {
   test_command(options) catch e {
     message: Text = match e {
       workspace.Uncopyable(sample) => "the sample {sample.path} {sample.reason}"
+      inputs.Unusable(input) => "--input: {input.cause.unquoted()}"
       child.Aborted(reason) => reason.message
       io.Error(failure) => failure.unquoted()
       error.Error(failure) => "{failure}"

@@ -54,6 +54,18 @@ test "the help gives --linger and its rules" with scenarios {
   })
 }
 
+test "with --input, healthy and limited runs read a file, and the report is the same"
+    with scenarios {
+  with_tool(() => {
+    Exec.register("job", Script {})
+    plain = run_command("-s in --from 4 job")
+    expect Exec.start_settings.count(asked => asked.input is :discard) == 5 + 2
+    expect run_command("-s in --from 4 --input in/a job") == plain
+    expect Exec.start_settings.count(asked => asked.input is :file(_, :read)) == 5 + 2
+    expect run_command("--help").stdout.contains("--input FILE")
+  })
+}
+
 test "a mistake on the command line runs nothing" with scenarios {
   with_tool(() => {
     for (arguments, message) in [
@@ -67,6 +79,9 @@ test "a mistake on the command line runs nothing" with scenarios {
       ("-s in --linger 1h --timeout 5s job", "--timeout has to be longer than --linger"),
       ("-s in --keep . job", "--keep .: it has to be a new or empty folder"),
       ("-s in --keep in/../in/ev job", "--keep in/../in/ev: it can't be the samples folder"),
+      ("-s in --input in/b job", "--input: in/b: no such file or folder"),
+      ("-s in --input a job", "--input: ./a: no such file or folder"),
+      ("-s in --input in job", "--input: ./in: it's a folder"),
       ("-s in --max-output 0 job", "at least 1"),
     ] {
       refused = run_command(arguments)

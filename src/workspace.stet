@@ -5,17 +5,20 @@ import exec { any_argument }
 import file_details
 import io
 import system
+import ./inputs
 import ./outputs { Entry }
 import ./trees
 
-// `scratch` is a private folder, and the only one that's ever changed.
-pub data Workspace { samples: Path, scratch: Path }
+// `scratch` is a private folder, and the only one that's ever changed. `input` is the file whose
+// contents each run gets as its standard input.
+pub data Workspace { samples: Path, scratch: Path, input: Path? = none }
 
 // A sample that can't be copied. `reason` completes a sentence about it.
 pub data Uncopyable { path: Text, reason: Text }
 
 pub fn Workspace.work_folder(self) -> Path { "{@scratch}/work" }
 pub fn Workspace.temp_folder(self) -> Path { "{@scratch}/tmp" }
+pub fn Workspace.input_copy(self) -> Path { "{@scratch}/input" }
 
 // Returns a program's path from the top of the copy, or none if it isn't a sample. A link among the
 // samples keeps its name, since the program may go by that.
@@ -37,12 +40,14 @@ fn resolve(path: Str) -> Text {
   system.decode_file_name(real.cut(0).0)
 }
 
-// Replaces whatever the last run left with a copy of the samples and an empty temporary folder.
+// Replaces whatever the last run left with a copy of the samples, a copy of any input and an empty
+// temporary folder.
 pub fn Workspace.refresh(self) {
   @clear()
   io.make_folders(@temp_folder(), durable: false)
   io.make_folders(@work_folder(), durable: false)
   copy_tree(io.Folder.open_to_read(@samples), io.Folder.open_to_edit(@work_folder()))
+  if @input is some(file) { inputs.duplicate(file, @input_copy()) }
 }
 
 // Does the work, and empties the scratch folder however that ends.

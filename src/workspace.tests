@@ -28,6 +28,17 @@ test "nothing that a run did is there for the next, or in the original" {
   expect io.read_text("samples/sub/a") == "one"
 }
 
+test "each run has the whole input, whatever the last did to its copy" {
+  io.save("lines", "one\ntwo\n")
+  space = Workspace { ..sample_workspace(), input: "lines" }
+  for _ in 0..2 {
+    space.refresh()
+    expect io.read_text(space.input_copy()) == "one\ntwo\n"
+    expect space.entries().keys() == ["sub", "sub/a"]
+    io.open_to_write(space.input_copy()).resize(2)
+  }
+}
+
 test "a copy keeps modes, times and links" {
   space = sample_workspace()
   long_ago = system.FileTime.from_seconds(1000)

@@ -1,0 +1,98 @@
+#!/bin/sh
+# Tests what a run gets as its standard input.
+set -eu
+. "$(dirname "$0")/helpers.sh"
+
+mkdir data
+printf '%s\n' one two three four five > in/a.txt
+echo 'not this' > own_input
+
+# Takes an exit code, a script for bash and any more options.
+try_job() {
+  job_code=$1
+  printf '%s\n' "$2" > in/job.sh
+  shift 2
+  expect_exit $job_code -s in --from 21 --to 20 --timeout 5s "$@" bash job.sh < own_input
+}
+
+expect_works() {
+  try_job 0 "$@"
+  expect_report <<END
+Tried limits 21-20, with a timeout of 5s, against 5 healthy runs.
+Healthy output never varied.
+
+Worked: 21-20
+
+No limit made the command crash, hang or falsely claim success.
+END
+}
+
+try_job 1 'if [ $(ulimit -n) = 20 ]; then head -n 3; else cat; fi' --input in/a.txt
+expect_report <<END
+Tried limits 21-20, with a timeout of 5s, against 20 healthy runs.
+Healthy output never varied.
+
+Worked: 21
+
+Falsely claimed success: 20
+  at 20: exited with 0 (3 of 3 runs)
+    standard output has 3 lines instead of 5
+
+The command doesn't always fail cleanly when it runs out of descriptors.
+END
+
+# Each run begins at the first byte, though the last one stopped partway.
+try_job 0 'read -r first
+[ "$first" = one ] || exit 9
+if [ $(ulimit -n) = 20 ]; then echo "stopped after $first" >&2; exit 1; fi' --input in/a.txt
+expect_report <<END
+Tried limits 21-20, with a timeout of 5s, against 5 healthy runs.
+Healthy output never varied.
+
+Worked: 21
+
+Failed honestly: 20
+  at 20: exited with 1
+    it said: stopped after one
+
+No limit made the command crash, hang or falsely claim success.
+END
+
+# The sample of the same name is another file.
+expect_works 'set -e
+[ "$(wc -l < a.txt)" = 5 ]
+sort > a.txt
+[ "$(echo $(cat a.txt))" = "five four one three two" ]' --input in/a.txt
+expect_works 'rm a.txt && [ "$(wc -l)" = 5 ]' --input in/a.txt
+
+: > in/empty.txt
+expect_works '[ "$(stat -c %F -)" = "regular empty file" ]' --input in/empty.txt
+
+# Without the option, a run doesn't get the tool's own input.
+expect_works '[ -c /dev/stdin ] && [ -z "$(cat)" ]'
+
+# A file from elsewhere is in neither the copy nor a kept run.
+rm in/*
+printf 'no break' > data/b.txt
+outside='set -e
+[ "$(ls -A)" = job.sh ]
+[ -z "$(ls -A "$TMPDIR")" ]
+[ "$(stat -c "%F %s" -)" = "regular file 8" ]
+[ "$(cat)" = "no break" ]'
+expect_works "$outside" --input data/b.txt
+try_job 0 "$outside" --input data/b.txt --keep ev
+expect_names ev 'healthy report.txt'
+expect_names ev/healthy 'files stderr stdout'
+expect_names ev/healthy/files job.sh
+
+head -c 300000 /dev/urandom > data/binary
+ln -s data/binary link
+expect_works 'cmp - "$HERE/data/binary"' --input link
+
+mkfifo pipe
+ln -s nowhere dangling
+for file in in/missing.txt data pipe dangling /dev/null -; do
+  try_job 2 'touch "$HERE/ran"' --input $file --keep unused
+  expect_text err --input
+  [ ! -s out ] && [ ! -e ran ] && [ ! -e unused ] || fail "$file wasn't refused at the start"
+done
