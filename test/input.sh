@@ -96,3 +96,38 @@ for file in in/missing.txt data pipe dangling /dev/null -; do
   expect_text err --input
   [ ! -s out ] && [ ! -e ran ] && [ ! -e unused ] || fail "$file wasn't refused at the start"
 done
+
+# The input adds no descriptor, so a filter that needs one to start works at exactly 4.
+expect_works '[ "$(echo $(ls /proc/self/fd))" = "0 1 2 3" ]' --input data/b.txt
+expect_exit 0 -s in --input data/b.txt --from 5 --to 0 cat
+expect_line 'Worked: 5-4'
+expect_line 'Never started: 3-0'
+
+# Whatever a run does to its input, the original is untouched, and the next run can't tell.
+chmod 640 data/b.txt
+touch -d @1000 data/b.txt
+cp -p data/b.txt in/b.txt
+is_intact='set -e
+[ "$(stat -c "%a %Y" -)" = "640 1000" ]
+[ "$(cat)" = "no break" ]'
+before=$(stat -c '%s %a %y %z' in/b.txt)
+for damage in \
+  'if echo more >&0; then exit 1; fi' \
+  'echo more >> /dev/stdin' \
+  ': > /dev/stdin; chmod 0 /dev/stdin' \
+  'ln -sf "$HERE/in/b.txt" "$(readlink /proc/self/fd/0)"'
+do
+  expect_works "$is_intact; $damage" --input in/b.txt
+  [ "$(stat -c '%s %a %y %z' in/b.txt)" = "$before" ] || fail "$damage changed the original"
+done
+
+# Nor does a change to the original reach a later run.
+for damage in 'echo changed > "$HERE/original"' 'rm -f "$HERE/original"'; do
+  cp -p data/b.txt original
+  expect_works "$is_intact; $damage" --input original
+done
+
+# The file needn't be below the current folder, and the command may have an --input of its own.
+mkdir below
+(cd below && "$PROGRAM" -s ../in --input ../data/b.txt --from 20 --to 20 \
+  bash -c "$is_intact" job --input other > ../out 2> ../err) || fail "the wrong --input was used"
