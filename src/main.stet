@@ -143,6 +143,15 @@ fn run_afresh(options: Options, command: exec.Command, space: Workspace, request
       and launch.linger == request.linger
   }
 
+  // Healthy or limited, it reads the copy that `refresh` makes.
+  claim before child.run(launch) {
+    if space.input is none {
+      launch.input is none
+    } else {
+      launch.input is some(file) and identical(file, space.input_copy())
+    }
+  }
+
   // What's returned is that run's, with the files that it left if it claimed success.
   claim if succeeds {
     last child.run returned made

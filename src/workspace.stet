@@ -43,6 +43,8 @@ fn resolve(path: Str) -> Text {
 // Replaces whatever the last run left with a copy of the samples, a copy of any input and an empty
 // temporary folder.
 pub fn Workspace.refresh(self) {
+  claim if succeeds and @input is some(file) { inputs.duplicate(file, @input_copy()) returned _ }
+
   @clear()
   io.make_folders(@temp_folder(), durable: false)
   io.make_folders(@work_folder(), durable: false)
