@@ -1,7 +1,10 @@
 # Notes
 
 ## Open questions
-None.
+- May the tester be allowed to read any file at all? `--input` takes a link to a file, but as with
+  `--samples`, the limits in package.stet refuse a link that's in the temporary folder and leads out
+  of it. `may read anything` would lift that. It hasn't been added, since such a link for `--keep`
+  would then be refused after the whole test, and not at the start.
 
 ## Rules that must always hold
 1. If my command exits with 0 and its output is missing or damaged, I'm told.
@@ -70,14 +73,15 @@ Where damage can't be told from variation, the owner has set these limits on rul
 - The `--input` file is read once, before the first run, so a later change to it reaches no run. If
   there's no room to copy it then, that's refused as an unreadable file is.
 - Each run's standard input is a copy of its own, so writing to /dev/stdin changes neither the
-  original nor what the next run reads. It has the original's modification time and mode, except that
-  its owner can always read it. A hung run shows it as `input`, beside the copy of the samples.
+  original nor what the next run reads. It has the original's modification time and mode, except
+  that its owner can always read it. A hung run shows it as `input`, beside the copy of the samples.
 - `--input -` is refused, and so is `--input /dev/null`, which isn't a regular file.
 - A relative path to the program is looked for from the current folder, and then in the copy.
 - Arguments are passed as they are, so one with an absolute path to a sample names the original.
 - The copy keeps modes, modification times and links that stay inside it. Hard links become separate
   files. Samples with a pipe, a socket, a device or a link that may lead out are refused.
-- `--samples` and `--keep` can't name a link that's in the temporary folder and leads out of it.
+- `--samples`, `--input` and `--keep` can't name a link that's in the temporary folder and leads out
+  of it, or go by way of one.
 - Output that depends on the limit by design, as that of `ulimit -n` does, counts as damaged.
 - The files of two runs are held in memory, and comparing text that differs takes some hundreds of
   bytes for each line. A file is read only to 16 MiB past the size of the largest healthy one.

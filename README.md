@@ -64,6 +64,25 @@ samples/count.py has a flaw that's easy to write by accident:
 Name the real program, as that does. A wrapper script may need more descriptors than your code, and
 then it fails first.
 
+## Test a filter
+
+The command's standard input is /dev/null, and never the tester's own. `--input FILE` gives it a
+file instead, with no shell around it that would run out of descriptors first:
+
+    tmp/fdlimit --samples samples/inputs --input samples/inputs/a.txt sort
+
+Every run, healthy or limited, gets a regular file, open for reading at its first byte, with the
+contents that FILE had when the test began. If FILE is one of the samples, overwriting or removing
+it in the run's folder doesn't change what the run reads. A FILE from elsewhere isn't added to that
+folder, or to a kept run.
+
+FILE is named from the current folder. It may be a link to a file, unless that link is in /tmp or
+TMPDIR and leads out of it. If FILE is missing, can't be read or isn't a regular file, the tester
+exits with 2 before any run.
+
+The file is copied for each run, as the samples are, and that isn't counted in the run's time. So
+TMPDIR needs room for two copies of it.
+
 ## Keep the runs that went wrong
 
 `--keep FOLDER` saves the runs behind the report, so that you can compare one with a healthy run:
@@ -229,6 +248,9 @@ wander. Those that do are reported just when five runs at a limit have the same 
 - A run only starts after its folder has been refreshed. It's asked for with no extra descriptors,
   with both the soft and the hard limit that the sweep chose, and as a process tree that can be
   killed whole.
+- Where the runs have an input, each is asked for with the copy that this refresh made, to be opened
+  anew and only for reading. Otherwise it's asked for with /dev/null. That `--input` sets that input,
+  and that the copy has the file's contents, is only tested.
 - A run is only left once it has ended by itself, or has been killed and the check for survivors has
   found none. That check itself is only tested, and isn't made after a run that ends by itself.
 - A run only counts as a success if it exited with 0 and what was captured is within `--max-output`.
@@ -253,6 +275,8 @@ wander. Those that do are reported just when five runs at a limit have the same 
   looked for are the processes that /proc showed just before the kill.
 - That background work gets the time that `--linger` gives, that its killing is noticed, even if it
   won't die, and that all the rest of it is gone before the next run.
+- With `--input`: that every run reads all of the file from its first byte, whatever an earlier run
+  did to its own input or to the original, and that an unusable file is refused before any run.
 - With `--keep`: that a chosen run is still held at the end, whatever was excused meanwhile, that
   it's saved whole under the right name, and that the samples and all else that was there are left
   alone. Also that the folder is left as it was found, wherever the disk fails, and after a signal.
