@@ -193,13 +193,23 @@ differences, damage can be missed, above all if it comes and goes.
 The proofs follow a run from the output that was captured to the findings that the report is written
 from. They're about calls that return, so they don't rule out a panic or show that a sweep ends.
 
+Something is *steady* if it was the same in every healthy run. A *sweep* is the whole series of
+runs, and a run's *record* is what the tester remembers of it. Two jobs that these rules rely on are
+only tested:
+
+- Passing your options, such as `--to`, `--linger` and `--input`, to the proved code.
+- Telling which file is which, where names vary. So the rules about damage only cover a file if it
+  keeps its whole path. Other files can be lost or damaged unnoticed, as REVIEWS.md shows.
+
 **Comparing output**
 - The comparison reports any change to standard output, and any expected file that's missing or has
-  other contents. A part counts as varying just when a healthy run has differed there.
+  other contents. A part counts as varying just when the comparison has reported it in a healthy
+  run.
 - In text, whatever else varies, it reports more or fewer of a line, or fewer of a word, that every
-  healthy run had equally often, and a change to a steady number of lines. In binary output it
-  reports a change to a steady block. That's for standard output and for files that keep their
-  names. Of standard error, it's just for words.
+  healthy run had equally often, and a change to a steady number of lines. In standard error, it
+  only looks for lost words.
+- In binary output, it reports a change to a block that every healthy run had at the same offset.
+  That doesn't cover bytes that move, as they do after a field whose length varies.
 - A stream or file only counts as repeating lines by chance once three healthy runs have each
   repeated a line there that hadn't varied. A kind of difference only counts as wandering once three
   late healthy runs have each shown it in a new place.
@@ -207,12 +217,13 @@ from. They're about calls that return, so they don't rule out a panic or show th
 **From runs to findings**
 
 Where these say that one run is enough to show damage, that's for kinds of difference that don't
-wander. Those that do are reported just when five runs at a limit have the same one.
+wander (see "How output is judged"). One that does is reported just when five of a limit's records
+have it in the same place.
 
 - A finished sweep has tried every limit from its highest down to `--to`. Each limited run is on
   record once, with its own ending, under the limit that it was given.
-- A run's record has just those of its differences that no healthy run has shown, unless it's marked
-  as abridged. Abridging keeps at least the first 200 of each kind.
+- A run's record has just those of its differences that no healthy run has shown. If there are too
+  many, it keeps at least the first 200 of each kind, and is marked as incomplete.
 - Every limit that was tried is listed: under each flaw that it showed, or else under each harmless
   outcome. So a run that hung or died of a signal is always listed as hung or crashed.
 - A failure with one of the three kinds of crash line is never called honest.
@@ -232,9 +243,9 @@ wander. Those that do are reported just when five runs at a limit have the same 
 - A run that exits with 0 is marked as cut short just when the runtime says that it killed processes
   that were left behind.
 - Without `--linger`, no healthy run that was cut short is accepted.
-- Unless the sweep has noted such a healthy run, a limit at which a run was cut short is listed as a
-  false success, with that as evidence. If it has, no finding has that evidence. The note is made
-  just when a healthy run is cut short, though for the first healthy run that's only tested.
+- If no healthy run was cut short, any limit with a run that was cut short is listed as a false
+  success, with that as evidence. Otherwise no finding has that evidence. That the first healthy run
+  counts here, as the later ones do, is only tested.
 
 **Keeping runs**
 - A finding names one of its limit's runs. That run had the outcome, and the ending, the message and
@@ -245,14 +256,14 @@ wander. Those that do are reported just when five runs at a limit have the same 
 - Checking the `--keep` folder changes no file.
 
 **Starting and stopping a run**
-- A run only starts after its folder has been refreshed. It's asked for with no extra descriptors,
-  with both the soft and the hard limit that the sweep chose, and as a process tree that can be
-  killed whole.
-- Where the runs have an input, each is asked for with the copy that this refresh made, to be opened
-  anew and only for reading. Otherwise it's asked for with /dev/null. That `--input` sets that input,
-  and that the copy has the file's contents, is only tested.
-- A run is only left once it has ended by itself, or has been killed and the check for survivors has
-  found none. That check itself is only tested, and isn't made after a run that ends by itself.
+- A run only starts after the step that refreshes its folder has succeeded. That this step copies
+  the samples, and that the run starts in that copy, is only tested.
+- The runtime is asked to start a run with no extra descriptors, with both the soft and the hard
+  limit that the sweep chose, and as a process tree that can be killed whole.
+- For standard input, it's asked to open the copy of the input that was just made, anew and only for
+  reading, or /dev/null if there's no input. That the copy has the file's contents is only tested.
+- A run is only judged once it has ended by itself, or has been killed and the check for survivors
+  has found none. That check itself is only tested, and isn't made after a run that ends by itself.
 - A run only counts as a success if it exited with 0 and what was captured is within `--max-output`.
 
 ## What's only tested
