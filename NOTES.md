@@ -1,10 +1,7 @@
 # Notes
 
 ## Open questions
-- May the tester be allowed to read any file at all? `--input` takes a link to a file, but as with
-  `--samples`, the limits in package.stet refuse a link that's in the temporary folder and leads out
-  of it. `may read anything` would lift that. It hasn't been added, since such a link for `--keep`
-  would then be refused after the whole test, and not at the start.
+None.
 
 ## Rules that must always hold
 1. If my command exits with 0 and its output is missing or damaged, I'm told.
