@@ -24,6 +24,8 @@ begins.
     before.
 14. Every run is given the same input, whole and from its first byte, however much of it an earlier
     run read.
+15. If I name a sample by its absolute path, as an argument or after its first `=`, my command isn't
+    run.
 
 Where damage can't be told from variation, the owner has set these limits on rules 1, 2 and 8:
 - Where healthy runs keep repeating different lines, a repeat needs three runs at a limit.
@@ -74,7 +76,8 @@ Where damage can't be told from variation, the owner has set these limits on rul
   that its owner can always read it. A hung run shows it as `input`, beside the copy of the samples.
 - `--input -` is refused, and so is `--input /dev/null`, which isn't a regular file.
 - A relative path to the program is looked for from the current folder, and then in the copy.
-- Arguments are passed as they are, so one with an absolute path to a sample names the original.
+- An absolute path in an argument is judged by where it ends up, so one that only passes through the
+  samples is allowed. If several lead there, the message quotes one.
 - The copy keeps modes, modification times and links that stay inside it. Hard links become separate
   files. Samples with a pipe, a socket, a device or a link that may lead out are refused.
 - `--samples`, `--input` and `--keep` can't name a link that's in the temporary folder and leads out

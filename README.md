@@ -11,6 +11,13 @@ A program that's among the samples is run from the copy too.
 The command has to exit with 0 when it isn't limited. It isn't sandboxed, and what it writes outside
 the copy is neither reset nor compared. `--help` lists the options.
 
+An absolute path would lead the command to your original samples. So if an argument after the
+program, whole or after its first `=`, is an absolute path to the samples folder or to something
+inside it, the tester exits with 2 before any run. That holds even if the path goes through a link,
+or doesn't exist yet. Other absolute paths are passed as they are, and /dev/stdin and its kind always
+are. A path inside a script or the environment isn't noticed, and nor is one that's joined to an
+option, as in `-o/path`.
+
 | Exit code | Meaning |
 |-|-|
 | 0 | At every limit the command worked, never started or failed honestly |
@@ -258,6 +265,8 @@ have it in the same place.
 **Starting and stopping a run**
 - A run only starts after the step that refreshes its folder has succeeded. That this step copies
   the samples, and that the run starts in that copy, is only tested.
+- No run starts until the arguments have been searched for an absolute path to the samples, and none
+  was found. The search itself is only tested.
 - The runtime is asked to start a run with no extra descriptors, with both the soft and the hard
   limit that the sweep chose, and as a process tree that can be killed whole.
 - For standard input, it's asked to open the copy of the input that was just made, anew and only for

@@ -20,6 +20,9 @@ import ./workspace { Workspace }
 // Reruns a command with fewer and fewer file descriptors, and reports where it fails cleanly,
 // crashes, hangs or claims success with damaged output.
 //
+// Name inputs and outputs relative to the samples. An argument that's an absolute path to them or
+// into them, whole or after its first =, is refused.
+//
 // The command's standard input is /dev/null, unless --input names a regular file. Then every run
 // gets a fresh copy of that, open for reading at its first byte.
 //
@@ -75,8 +78,11 @@ claim before child.run(_) inside run_afresh {
   Workspace.refresh returned _ and not child.run called
 }
 
-// Nothing else starts a program. `command_for` only looks for one.
-claim never uses programs except [child.run, command_for]
+// Nor does one start until the arguments have been searched for a path to the original samples.
+claim before child.run(_) inside test_command { workspace.sample_argument returned none }
+
+// Nothing else starts a program. The other two only look where paths lead.
+claim never uses programs except [child.run, command_for, workspace.sample_argument]
 
 // This is the usual soft limit, so a command that needs more has to ask for it with --from.
 const highest_searched_limit = 1024
@@ -257,7 +263,14 @@ fn test_command(options: Options) -> u8 {
     fail error.other("the samples would be copied into themselves, so set TMPDIR to another folder")
   }
 
-  command = command_for(options.program.text(), options.arguments.texts(), samples)
+  arguments = options.arguments.texts()
+  if workspace.sample_argument(samples, arguments) is some(argument) {
+    return complain(
+      "\"{argument}\" leads to the original samples and not a run's copy, so name it relative to the samples"
+    )
+  }
+
+  command = command_for(options.program.text(), arguments, samples)
   inputs.with_snapshot(options.input?.path(), input => io.with_temp_folder(scratch => {
     space = Workspace { samples, scratch, input }
     folder = options.keep else return conclude(options, plan, command, space).tell()
