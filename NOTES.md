@@ -75,7 +75,9 @@ Where damage can't be told from variation, the owner has set these limits on rul
   original nor what the next run reads. It has the original's modification time and mode, except
   that its owner can always read it. A hung run shows it as `input`, beside the copy of the samples.
 - `--input -` is refused, and so is `--input /dev/null`, which isn't a regular file.
-- A relative path to the program is looked for from the current folder, and then in the copy.
+- A relative entry in PATH that has the program in the copy comes before any later entry, even
+  though a shell would pass over it. A program that's found from the current folder sees its
+  absolute path as its name.
 - An absolute path in an argument is judged by where it ends up, so one that only passes through the
   samples is allowed. If several lead there, the message quotes one.
 - The copy keeps modes, modification times and links that stay inside it. Hard links become separate

@@ -18,6 +18,11 @@ or doesn't exist yet. Other absolute paths are passed as they are, and /dev/stdi
 are. A path inside a script or the environment isn't noticed, and nor is one that's joined to an
 option, as in `-o/path`.
 
+A relative path to the program is looked for from the current folder, and then in the copy. PATH is
+searched in order, and each relative or empty entry is looked for in the same two places. The
+command's environment is passed on unchanged, so the command itself takes any relative path in it,
+as in `PATH=build:$PATH` or `PYTHONPATH=lib`, from the copy.
+
 | Exit code | Meaning |
 |-|-|
 | 0 | At every limit the command worked, never started or failed honestly |

@@ -106,35 +106,48 @@ fn plan_for(options: Options) -> Plan {
   }
 }
 
-// A path such as ./build/tool means what it does in the user's shell, though the command runs in
-// another folder. If there's no such program here, it's left to be found among the samples.
+// A path such as ./build/tool, or a folder in PATH such as build, means what it does in the user's
+// shell, though the command runs in another folder. If there's no such program here, it's left to
+// be found among the samples.
 fn command_for(program: Str, arguments: [Text], samples: Path) -> exec.Command {
-  found = locate(program) else return exec.any_program(program, arguments)
+  found = locate(program, samples) else return exec.any_program(program, arguments)
 
   // A script may work in the folder that it's in, so a sample is never started from the original.
   if workspace.sample_program(samples, found) is some(path) {
     return exec.any_program(path, arguments)
   }
 
-  if program.starts_with("/") or not program.contains("/") {
-    return exec.any_program(program, arguments)
-  }
-
-  exec.any_program("{io.real_path(".")}/{program.trim_prefix("./")}", arguments)
+  if found.starts_with("/") { return exec.any_program(program, arguments) }
+  exec.any_program("{io.real_path(".")}/{found.trim_prefix("./")}", arguments)
 }
 
-// Returns the path of the program that a shell would try to start.
-fn locate(program: Str) -> Text? {
+// Returns the path of the program that a shell would try to start, or none if the copy has one
+// that comes first.
+fn locate(program: Str, samples: Path) -> Text? {
   if program.contains("/") {
     return if why_unrunnable(program) is some(:missing) { none } else { program }
   }
 
+  top = io.real_path(samples)
   for folder in (try Env.get("PATH")).split(':') {
     path: Text = "{if folder.is_empty() { "." } else { folder }}/{program}"
     if why_unrunnable(path) is none { return path }
+    if stays_below(path) and why_unrunnable("{top}/{path}") is none { return none }
   }
 
   none
+}
+
+// Whether a path is relative, and never climbs above the folder that it starts from.
+fn stays_below(path: Str) -> Bool {
+  var depth = 0
+  for name in path.split('/') {
+    if name is "" | "." { continue }
+    depth += if name == ".." { -1 } else { 1 }
+    if depth < 0 { return false }
+  }
+
+  not path.starts_with("/")
 }
 
 fn why_unrunnable(path: Str) -> system.FsError? {
