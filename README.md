@@ -236,6 +236,9 @@ have it in the same place.
   record once, with its own ending, under the limit that it was given.
 - A run's record has just those of its differences that no healthy run has shown. If there are too
   many, it keeps at least the first 200 of each kind, and is marked as incomplete.
+- The record of a damaged run is packed to save memory. That loses no difference, and a run only
+  stays packed while it counts as a false success. That packing changes no finding's count or
+  evidence is only tested.
 - Every limit that was tried is listed: under each flaw that it showed, or else under each harmless
   outcome. So a run that hung or died of a signal is always listed as hung or crashed.
 - A failure with one of the three kinds of crash line is never called honest.
@@ -288,6 +291,8 @@ have it in the same place.
   a variation that's rarer than about one run in 100, or one in 20 if it wanders, can be reported as
   unconfirmed, or with very bad luck as confirmed.
 - The order of lines, leftover files, modes, and the names and contents of files whose names vary.
+- That a leak which empties or cuts short 120 results of 200 lines is reported in under 200 MiB, and
+  500 in under 1 GiB.
 - The order of runs, the timeout, the search for the highest limit, and recognizing a loader's
   failure.
 - The text of the report, which is read back and compared with a model of the runs, and that the
@@ -309,4 +314,5 @@ have it in the same place.
 Where the tool may read and write is checked at run time, against the limits in package.stet.
 
 `stet prove --thorough` checks the proofs, and `stet test --thorough --scripts` runs the tests. The
-scripts need `cc` and `script`, and test/unkillable.sh skips itself where ptrace isn't allowed.
+scripts need `cc`, `perl` and `script`. test/leak.sh skips itself without GNU time, and so does
+test/unkillable.sh where ptrace isn't allowed. slow/leak.sh, which tries 500 files, is run by hand.

@@ -1,6 +1,7 @@
 // Decides which runs to make, and in what order. The caller supplies the function that makes one.
 import system
 import ./baseline { Baseline }
+import ./bundles { Store }
 import ./outputs { Aspect, Difference }
 import ./runs { Outcome, Run }
 import ./shelf { Shelf }
@@ -66,6 +67,7 @@ pub type Sweep {
   // in which that limited run differed, before it was abridged
   latest_aspects: Set<Aspect> = Set(),
   pub readonly trials: List<Trial> = [],
+  store: Store = Store.new(),  // for the trials, which are packed between their runs
 }
   claim @healthy_runs == 1 + @baseline.others.size
   claim every trial in @trials { is_faithful(trial, @baseline) }
@@ -88,6 +90,7 @@ spec fn is_faithful(trial: Trial, baseline: Baseline) -> Bool {
     and trial.attempts.all(
       attempt => attempt.origin.limit == trial.limit and is_true_record(attempt, baseline)
     )
+    and trial.hides_nothing()
 }
 
 // Whether an attempt has its run's ending and just those of its differences that aren't excused,
@@ -98,8 +101,9 @@ spec fn is_true_record(attempt: Attempt, baseline: Baseline) -> Bool {
     and attempt.differences.all(
       one => origin.differences.has(one) and not baseline.varying.has(one.aspect)
     )
+    and attempt.record().all(one => origin.differences.has(one))
     and origin.differences.all(
-      one => attempt.differences.has(one)
+      one => attempt.record().has(one)
         or baseline.varying.has(one.aspect)
         or is_crowded_out(one, attempt, baseline)
     )
@@ -110,7 +114,7 @@ spec fn is_crowded_out(one: Difference, attempt: Attempt, baseline: Baseline) ->
   attempt.is_abridged
     and attempt.origin.differences.any(
       other => are_alike(other, one)
-        and (attempt.differences.has(other) or baseline.varying.has(other.aspect))
+        and (attempt.record().has(other) or baseline.varying.has(other.aspect))
     )
 }
 
@@ -392,9 +396,9 @@ fn Sweep.add_healthy(edit self, made: Run) {
   if @baseline.varying.size == known { return }
   wandering = @baseline.wandering()
   for edit trial in @trials {
-    trial.excuse(@baseline.varying)
     trial.erratic = @baseline.erratic()
     trial.wandering = wandering
+    trial.reconsider(@baseline.varying, edit @store)
   }
 }
 
@@ -417,6 +421,7 @@ spec fn has_same_runs(trials: [Trial], earlier: [Trial]) -> Bool {
   trials.size == earlier.size and every at, trial in trials {
     trial.limit == earlier[at].limit
       and trial.attempts.size == earlier[at].attempts.size
+      and (trial.is_unpacked() or not earlier[at].is_unpacked())
       and every index, attempt in trial.attempts {
         identical(attempt.origin, earlier[at].attempts[index].origin)
       }
@@ -576,6 +581,7 @@ fn Sweep.attempt<E>(edit self, at: Int, run: fn(Request) -> Run fails E) {
     max_file_bytes: @largest_file + spare_file_bytes,
   }
 
+  @unpack(at)
   @add_limited(at, ask(request, run))
 
   // If the cause is the date or a slow machine and not the limit, a healthy run now will show it
@@ -584,9 +590,30 @@ fn Sweep.attempt<E>(edit self, at: Int, run: fn(Request) -> Run fails E) {
 
   // This comes last, so that what that run has excused can't crowd out real damage.
   @abridge_latest(at)
+  @pack(at)
+}
+
+fn Sweep.unpack(edit self, at: Int) {
+  claim has_same_runs(@trials, old @trials) and @trials[at].is_unpacked()
+
+  @trials[at].unpack(@baseline.varying)
+}
+
+fn Sweep.pack(edit self, at: Int) {
+  proved require 0 <= at < @trials.size and @trials[at].is_unpacked()
+  claim limits_of(@trials) == limits_of(old @trials)
+  claim @runs_on_record() == (old self).runs_on_record()
+
+  spec whole = @trials[at]
+  @trials[at].pack(edit @store)
+  prove every index, attempt in @trials[at].attempts {
+    attempt.record() == whole.attempts[index].differences and is_true_record(attempt, @baseline)
+  }
 }
 
 fn Sweep.add_limited(edit self, at: Int, made: Run) {
+  proved require 0 <= at < @trials.size and @trials[at].is_unpacked()
+  claim @trials[at].is_unpacked()
   claim limits_of(@trials) == limits_of(old @trials)
   claim @runs_on_record() == (old self).runs_on_record() + 1 and @healthy_runs == old @healthy_runs
   claim @trials[at].attempts.last() is some(added)
@@ -618,6 +645,7 @@ fn Sweep.add_limited(edit self, at: Int, made: Run) {
 }
 
 fn Sweep.abridge_latest(edit self, at: Int) {
+  proved require 0 <= at < @trials.size and @trials[at].is_unpacked()
   claim has_same_runs(@trials, old @trials)
 
   latest = @trials[at].attempts.size - 1

@@ -436,3 +436,23 @@ test "steady damage is confirmed wherever it lies among chance differences of it
     one => one.detail.contains("line {struck + 2}") or one.detail.contains("a b {struck}\"")
   )
 }
+
+test "one run's damage is still found behind what a healthy run excuses at a later limit" {
+  rows = List.filled_by(150, row => "row{row}\n")
+  var tries = 0, has_moved_on = false
+  sweep = perform(Plan { ..plan, top: :given(4) }, request => {
+    if request.limit == 3 {
+      has_moved_on = true
+      return Run { ending: :killed(11) }
+    }
+
+    if request.limit == 4 { tries += 1 }
+    is_brief = has_moved_on or (request.limit == 4 and tries <= 3)
+    body = if is_brief { rows[100..] } else { rows[..] }
+    prints(body.join("") + if request.limit == 4 and tries == 2 { "other\n" } else { "total\n" })
+  })
+
+  expect sweep.trials[0].finding(:false_success) is some(found)
+    and found.example_index == 1
+    and found.example.differences[0].detail == `lacks "total"`
+}

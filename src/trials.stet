@@ -1,4 +1,5 @@
 // All the runs at one limit, and what they show together.
+import ./bundles { Bundle, Store }
 import ./contents { Check }
 import ./outputs { Aspect, Difference, Family, Subject }
 import ./runs { Ending, Outcome, Run }
@@ -17,7 +18,14 @@ pub data Attempt {
   differences: List<Difference> = [],
   work_killed_after: Duration? = none,
   is_abridged: Bool = false,  // Some were dropped, so excusing the rest doesn't clear the run.
+  packed: Bundle? = none,     // If it's packed, this has them all, and `differences` just a few.
   origin: ProofOnly<Origin> = proof_only(Origin {}),
+}
+
+// All of the differences that are kept. A bundle still has those that were excused after it was
+// made.
+pub spec fn Attempt.record(self) -> [Difference] {
+  if @packed is some(bundle) { bundle.contents() } else { @differences }
 }
 
 pub fn Attempt.has_evidence(self) -> Bool {
@@ -70,7 +78,7 @@ pub fn aspects_of(differences: [Difference]) -> Set<Aspect> {
 // twice, so there's separate room for those.
 pub fn Attempt.abridge(edit self, earlier: Set<Aspect>) {
   claim @ending == old @ending and @message == old @message and identical(@origin, old @origin)
-  claim @work_killed_after == old @work_killed_after
+  claim @work_killed_after == old @work_killed_after and identical(@packed, old @packed)
   claim @differences == first_of_each_kind(old @differences, earlier)
   claim @is_abridged == (old @is_abridged or @differences != old @differences)
 
@@ -136,13 +144,17 @@ spec fn Trial.sightings(self, aspect: Aspect) -> Int {
 
 // Whether a run's output counts as damaged, given the limit's other runs.
 pub spec fn Trial.is_damaged(self, attempt: Attempt) -> Bool {
-  attempt.differences.any(one => if one.aspect.is_among(@wandering) {
-    @sightings(one.aspect) >= 5
+  attempt.differences.any(one => @counts(one.aspect))
+}
+
+spec fn Trial.counts(self, aspect: Aspect) -> Bool {
+  if aspect.is_among(@wandering) {
+    @sightings(aspect) >= 5
   } else {
-    one.aspect.is_conclusive()
-      or (one.aspect.property is :contents(:line_tally, _) and not @erratic.has(one.aspect.subject))
-      or @sightings(one.aspect) >= 3
-  })
+    aspect.is_conclusive()
+      or (aspect.property is :contents(:line_tally, _) and not @erratic.has(aspect.subject))
+      or @sightings(aspect) >= 3
+  }
 }
 
 pub spec fn Trial.had(self, attempt: Attempt, outcome: Outcome) -> Bool {
@@ -393,6 +405,7 @@ pub fn Trial.excuse(edit self, varying: Set<Aspect>) {
       and identical(@attempts[at].origin, attempt.origin)
       and @attempts[at].is_abridged == attempt.is_abridged
       and @attempts[at].work_killed_after == attempt.work_killed_after
+      and identical(@attempts[at].packed, attempt.packed)
       and @attempts[at].differences.all(one => attempt.differences.has(one))
   }
 
@@ -410,4 +423,100 @@ pub fn Trial.excuse_killed_work(edit self) {
   }
 
   for edit attempt in @attempts { attempt.work_killed_after = none }
+}
+
+pub spec fn Trial.is_unpacked(self) -> Bool { @attempts.all(attempt => attempt.packed is none) }
+
+// Whether each packed run is still seen to be damaged, so that its bundle hides no false success.
+pub spec fn Trial.hides_nothing(self) -> Bool {
+  @attempts.all(attempt => attempt.packed is none or @is_damaged(attempt))
+}
+
+// Whether a trial has the same runs as before, and their records have lost nothing but what varies.
+pub spec fn Trial.follows(self, earlier: Trial, varying: Set<Aspect>) -> Bool {
+  identical(self, Trial { ..earlier, attempts: @attempts })
+    and @attempts.size == earlier.attempts.size
+    and every at, attempt in @attempts { attempt.follows(earlier.attempts[at], varying) }
+}
+
+pub spec fn Attempt.follows(self, earlier: Attempt, varying: Set<Aspect>) -> Bool {
+  identical(self, Attempt { ..earlier, differences: @differences, packed: @packed })
+    and earlier.record().all(one => varying.has(one.aspect) or @record().has(one))
+    and @record().all(one => earlier.record().has(one))
+    and @differences.all(
+      one => (earlier.record().has(one) or earlier.differences.has(one))
+        and not varying.has(one.aspect)
+    )
+}
+
+// Packs the records of the damaged runs. What stays at hand is all that a report needs: the first
+// damage to each stream or file, in every run that has it, so that it's seen as often as before.
+pub fn Trial.pack(edit self, edit store: Store) {
+  proved require @is_unpacked()
+  claim @follows(old self, Set()) and @hides_nothing()
+  claim every at, attempt in @attempts { attempt.record() == (old @attempts)[at].differences }
+
+  leading = @leading_damage()
+  for edit attempt in @attempts {
+    at_hand = attempt.differences.filter(one => leading.has(one.aspect))
+    if at_hand.is_empty() { continue }
+    attempt.packed = store.bundle(attempt.differences)
+    attempt.differences = at_hand
+  }
+}
+
+fn Trial.leading_damage(self) -> Set<Aspect> {
+  claim every aspect in result { @counts(aspect) }
+
+  index = @index()
+  var leading = Set<Aspect>()
+  for attempt in @attempts {
+    var damaged = Set<Subject>()
+    for one in attempt.differences {
+      if not damaged.has(one.aspect.subject) and @is_damage(one.aspect, index) {
+        damaged.add(one.aspect.subject)
+        leading.add(one.aspect)
+      }
+    }
+  }
+
+  leading
+}
+
+pub fn Trial.unpack(edit self, varying: Set<Aspect>) {
+  claim @follows(old self, varying) and @is_unpacked()
+
+  for edit attempt in @attempts {
+    if attempt.packed.take() is some(bundle) { attempt.differences = bundle.unpack() }
+  }
+
+  @excuse(varying)
+}
+
+// Like `excuse`, for a trial that may be packed. If some damage that's at hand no longer counts,
+// what's behind it in the bundle takes its place.
+pub fn Trial.reconsider(edit self, varying: Set<Aspect>, edit store: Store) {
+  claim @follows(old self, varying) and @hides_nothing()
+  claim if (old self).is_unpacked() { @is_unpacked() }
+
+  sizes = @attempts.map(attempt => attempt.differences.size)
+  @excuse(varying)
+  if @is_still_damaged(sizes) { return }
+  @unpack(varying)
+  @pack(edit store)
+}
+
+// Whether each packed run still has damage at hand, and as much as `sizes` says that it had.
+fn Trial.is_still_damaged(self, sizes: [Int]) -> Bool {
+  claim if result { @hides_nothing() }
+  claim result or not @is_unpacked()
+
+  index = @index()
+  for at, attempt in @attempts {
+    if attempt.packed is none { continue }
+    damage = attempt.differences.count(one => @is_damage(one.aspect, index))
+    if damage == 0 or damage < sizes[at] { return false }
+  }
+
+  true
 }
