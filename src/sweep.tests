@@ -456,3 +456,22 @@ test "one run's damage is still found behind what a healthy run excuses at a lat
     and found.example_index == 1
     and found.example.differences[0].detail == `lacks "total"`
 }
+
+test "files that are cut short are caught, though their folders have random names" {
+  var rng = random.new(each(1, 2, 3))
+  sweep = perform(plan, request => {
+    files = [100, 200, 300].map(count => {
+      rows = List.filled_by(if request.limit == 3 { 100 } else { count }, row => "{row}\n")
+      ("job-{rng.below(1 << 24).hex(6)}/rows{count}.txt", "{rng.below(1 << 30)}\n{rows.join("")}")
+    })
+
+    Run { output: with_files(files.sorted().map(((path, text)) => (path[..], text[..]))) }
+  })
+
+  expect sweep.limits(:false_success) == [3]
+  damage = sweep.findings()[3].example.differences.map(one => one.sentence())
+  expect Set.of(damage.filter_map(sentence => sentence.cut('/').1)) == Set.of([
+    "rows200.txt has 101 lines instead of 201",
+    "rows300.txt has 101 lines instead of 301",
+  ])
+}
