@@ -1,3 +1,4 @@
+import random
 import ./helpers { printing, with_files }
 import ./trials { Attempt, Trial }
 
@@ -280,4 +281,83 @@ test "a line that moves only excuses the order of those that it has passed" {
   healthy = ["tick\na\nb\nc\nd\n", "a\nb\ntick\nc\nd\n", "cold\ntick\na\nb\nc\nd\n"]
   expect accepts(healthy, "b\na\ntick\nc\nd\n")
   expect not accepts(healthy, "cold\na\nb\ntick\nd\nc\n")
+}
+
+// Ways to name three results, whose paths have a steady label and something that varies.
+table Naming | pattern: Str {
+  in_folder  | "job-?/=.txt"
+  as_folder  | "=/?.txt"
+  prefix     | "=-?.txt"
+  suffix     | "?-=.txt"
+  all_round  | "job-?/=_?.txt"
+}
+
+// What varies may have separators in it, or be a number that another file had in another run.
+type Token = plain | with_separators | reused_number
+type Fate = intact | cut_short | missing | unfinished
+
+data Job {
+  naming: Naming,
+  token: Token,
+  has_numbered_labels: Bool,
+  has_clock: Bool,
+  has_logs: Bool,
+}
+
+fn Job.label(self, result: Int) -> Text {
+  is_number = @has_numbered_labels and @token != :reused_number
+  "{if is_number { "" } else { "rows" }}{result + 1}0"
+}
+
+fn Job.path(self, label: Str, number: Int, edit rng: random.Rng) -> Text {
+  pieces = List.filled_by(
+    if @token is :with_separators { 1 + rng.below(3) } else { 1 },
+    _ => if @token is :reused_number { "{number}" } else { "x{rng.below(1 << 40).hex(10)}" },
+  )
+
+  @naming.pattern.replace("=", label).replace("?", pieces.join("_"))
+}
+
+// Returns the results' paths, and all that a run left. A folder lists its names in order.
+fn Job.run(self, seed: u64, fates: [Fate; 3]) -> (List<Text>, Output) {
+  var rng = random.new(seed), numbers = List.filled_by(7, number => number)
+  var paths = List<Text>(), files = List<(Text, Text)>()
+  rng.shuffle(edit numbers)
+  clock: Text = "at {if @has_clock { rng.below(1 << 40) } else { 0 }}\n"
+  for result, fate in fates {
+    path = @path(@label(result), numbers[result], edit rng)
+    rows = "row\n".repeat(if fate is :cut_short { 10 * result } else { 10 * result + 10 })
+    if fate != :missing {
+      files.push((if fate is :unfinished { "{path}.part" } else { copy path }, clock + rows))
+    }
+
+    paths.push(path)
+  }
+
+  for log in 0..if @has_logs { rng.below(4) } else { 0 } {
+    files.push((@path("log", numbers[3 + log], edit rng), clock))
+  }
+
+  (paths, with_files(files.sorted().map(((path, text)) => (path[..], text[..]))))
+}
+
+// The run that's judged has the names of the last healthy one, so that all else in it is excused.
+test "a result whose path varies is compared with its own kind, and missed if there's none" (
+  job: Job,
+  seed: u32,
+  fates: [Fate; 3],
+) {
+  healthy = List.filled_by(8, run => job.run(u64(seed) + u64(run), [:intact; 3]))
+  baseline = learned_from(healthy.map(run => copy run.1))
+  damage = baseline.unexplained(job.run(u64(seed) + 7, fates).1)
+  for result, path in healthy[0].0 {
+    told = damage.first_where(one => one.aspect.subject == :entry(path))?.detail else "fine"
+    expected: Text = match fates[result] {
+      :intact => "fine"
+      :cut_short => "has {10 * result + 1} line"
+      :missing | :unfinished => "is missing"
+    }
+
+    expect told.first_bytes(expected.size) == expected
+  }
 }
