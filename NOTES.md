@@ -42,8 +42,10 @@ Where damage can't be told from variation, the owner has set these limits on rul
 - A file that's left over is damage. If healthy runs leave some too, it counts when three runs at a
   limit leave one that's named like none of theirs. Parts of a name that have a digit all look
   alike.
-- In a path that varies, the parts that don't still have to match. Parts end at `/`, `.`, `-` and
-  `_`.
+- A missing file whose path varies is shown with a new file of its depth that's "there instead", if
+  one is left over.
+- If files whose paths vary swap their contents in healthy runs, but those contents are steady, each
+  still has to be in one of them.
 - A repeated line is only named if there's nothing else to show for its stream or file, and it's the
   one that came first in the first healthy run. Repeats are looked for in standard output even if
   that isn't text.

@@ -171,6 +171,13 @@ of lines or a part of a file's name, the words, lines and blocks around it are s
 wrong value in a part that varies can't be seen, and nor can a change to the blanks in a line that
 varies.
 
+A file whose path varies is compared with the one whose path has the same steady parts, and is
+missing if there's none. Parts end at `/`, `.`, `-` and `_`, and are counted from either end of a
+name. Where the names can't tell files apart, the tester guesses: it matches equal contents, and
+then goes by the order of the names. So among such files, damage can be missed if their contents
+vary too. That includes files whose steady part has no fixed place from either end, and files whose
+varying parts, such as small numbers, happen to match as many of them as the steady ones do.
+
 A line that appears equally often in every healthy run's standard output or text file has to appear
 just that often, whatever else varies there. A line whose count varies may appear more often, and
 standard error may gain text. Where the number of lines varies, an added line that no healthy run
@@ -211,7 +218,7 @@ only tested:
 
 - Passing your options, such as `--to`, `--linger` and `--input`, to the proved code.
 - Telling which file is which, where names vary. So the rules about damage only cover a file if it
-  keeps its whole path. Other files can be lost or damaged unnoticed, as REVIEWS.md shows.
+  keeps its whole path.
 
 **Comparing output**
 - The comparison reports any change to standard output, and any expected file that's missing or has

@@ -318,6 +318,12 @@ fn Job.path(self, label: Str, number: Int, edit rng: random.Rng) -> Text {
   @naming.pattern.replace("=", label).replace("?", pieces.join("_"))
 }
 
+// A label has to keep its place from one end of the name, or it's a guess which file is which.
+fn Job.unfinished(self, path: Str) -> Text {
+  is_pinned_by_end = @naming is :suffix and @token is :with_separators
+  "{if is_pinned_by_end { path.trim_suffix(".txt") } else { path }}.part"
+}
+
 // Returns the results' paths, and all that a run left. A folder lists its names in order.
 fn Job.run(self, seed: u64, fates: [Fate; 3]) -> (List<Text>, Output) {
   var rng = random.new(seed), numbers = List.filled_by(7, number => number)
@@ -328,7 +334,7 @@ fn Job.run(self, seed: u64, fates: [Fate; 3]) -> (List<Text>, Output) {
     path = @path(@label(result), numbers[result], edit rng)
     rows = "row\n".repeat(if fate is :cut_short { 10 * result } else { 10 * result + 10 })
     if fate != :missing {
-      files.push((if fate is :unfinished { "{path}.part" } else { copy path }, clock + rows))
+      files.push((if fate is :unfinished { @unfinished(path) } else { copy path }, clock + rows))
     }
 
     paths.push(path)
@@ -350,7 +356,12 @@ test "a result whose path varies is compared with its own kind, and missed if th
   healthy = List.filled_by(8, run => job.run(u64(seed) + u64(run), [:intact; 3]))
   baseline = learned_from(healthy.map(run => copy run.1))
   damage = baseline.unexplained(job.run(u64(seed) + 7, fates).1)
+
+  // With a result gone, reused numbers may match more files than labels do. Then the others are a
+  // guess.
+  is_guess = job.token is :reused_number and job.has_logs and fates.has(:missing)
   for result, path in healthy[0].0 {
+    if is_guess and fates[result] != :missing { continue }
     told = damage.first_where(one => one.aspect.subject == :entry(path))?.detail else "fine"
     expected: Text = match fates[result] {
       :intact => "fine"
@@ -360,4 +371,15 @@ test "a result whose path varies is compared with its own kind, and missed if th
 
     expect told.first_bytes(expected.size) == expected
   }
+}
+
+test "steady results are checked, even if workers share them out at random" {
+  healthy = [
+    with_files([("x/ann", "one"), ("x/bo", "two")]),
+    with_files([("y/ann", "two"), ("y/bo", "one")]),
+  ]
+
+  baseline = learned_from(healthy)
+  expect baseline.unexplained(with_files([("z/ann", "two"), ("z/bo", "one")])).is_empty()
+  expect not baseline.unexplained(with_files([("z/ann", "two"), ("z/bo", "two")])).is_empty()
 }

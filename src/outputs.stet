@@ -1,5 +1,6 @@
 // Everything that a run produced, and how that differs from what another run produced.
 import ./contents { Change, Check }
+import ./renames { Place, Renames, changed_places, match_renames, name_parts }
 
 pub table Kind | noun: Str {
   file         | "a file"
@@ -24,7 +25,8 @@ pub type Subject = stdout | stderr | entry(Text) | folder
 pub type Property =
   | presence
   | name
-  | name_part(at: Int)
+  | name_part(Place)
+  | contents_under_any_name  // Workers with steady names may share out steady results at random.
   | kind
   | mode
   | extra_entries
@@ -76,7 +78,7 @@ pub fn Aspect.is_among(self, families: Set<Family>) -> Bool {
 
 fn Property.anywhere(self) -> Property {
   match self {
-    :name_part(_) => :name_part(0)
+    :name_part(_) => :name_part(Place { depth: 0, at: 0 })
     :extra_entry(_) => :extra_entry("")
     :contents(check, _) => :contents(check, 0)
     else => self
@@ -190,10 +192,6 @@ fn leftover_differences(paths: [Text]) -> List<Difference> {
   all
 }
 
-const name_separators = ascii_set("/.-_")
-
-fn name_parts(path: Str) -> List<Str> { path.split_in(name_separators).list() }
-
 // A part with a digit in it may be a process ID or a time, so all such parts look alike.
 fn pattern_of(path: Str) -> Text {
   name_parts(path)
@@ -259,6 +257,10 @@ fn entry_differences(
   renamed = found.entries.get(new_path) else panic("a new path is one of those found")
   var all = name_differences(path, new_path)
   all.append(compare_entries(subject, expected, renamed))
+  if renames.lost_contents.has(path) {
+    all.push(difference(subject, :contents_under_any_name, "has different bytes"))
+  }
+
   all
 }
 
@@ -270,12 +272,8 @@ fn name_differences(path: Text, new_path: Str) -> List<Difference> {
 
   detail = "is missing, and {new_path} is there instead"
   var all: List<Difference> = [difference(:entry(path), :name, detail)]
-  expected = name_parts(path)
-  found = name_parts(new_path)
-  for at in 0..max(expected.size, found.size) {
-    if expected.get(at) != found.get(at) {
-      all.push(difference(:entry(path), :name_part(at), detail))
-    }
+  for place in changed_places(path, new_path) {
+    all.push(difference(:entry(path), :name_part(place), detail))
   }
 
   all
@@ -326,46 +324,4 @@ fn about(subject: Subject, changes: [Change]) -> List<Difference> {
 
 fn difference(subject: Subject, property: Property, detail: Str) -> Difference {
   Difference { aspect: Aspect { subject, property }, detail }
-}
-
-// `new_paths` is keyed by expected path. `unmatched` has the found paths that stand in for nothing.
-data Renames { new_paths: Map<Text, Text>, unmatched: List<Text> }
-
-// What two entries of one kind and depth must share to be matched, from the best sign to the worst.
-type Likeness = contents | extension | nothing
-
-fn Likeness.key(self, path: Str, entry: Entry) -> (Kind, Int, [u8]) {
-  (_, extension) = path.cut_last('.')
-  shared: [u8] = match self {
-    :contents => entry.bytes
-    :extension => (extension else "").bytes
-    :nothing => []
-  }
-
-  (entry.kind, path.count("/"), shared)
-}
-
-// A name may have a process ID or a time in it. To compare such a file's contents anyway, this
-// matches each missing entry with an unexpected one. Equally good candidates are matched in order.
-fn match_renames(expected: Map<Text, Entry>, found: Map<Text, Entry>) -> Renames {
-  var new_paths = Map<Text, Text>(), matched = Set<Text>()
-  for likeness in Likeness.all {
-    var candidates = Map<(Kind, Int, [u8]), Deque<Text>>()
-    for path, entry in found {
-      if expected.has(path) or matched.has(path) { continue }
-      candidates.get_or_insert(likeness.key(path, entry), Deque()).push_back(path)
-    }
-
-    if candidates.is_empty() { break }
-    for path, entry in expected {
-      if found.has(path) or new_paths.has(path) { continue }
-      edit alike = candidates.get(likeness.key(path, entry)) else continue
-      new_path = alike.pop_front() else continue
-      matched.add(new_path)
-      new_paths[path] = new_path
-    }
-  }
-
-  unmatched = found.keys().filter(path => not expected.has(path) and not matched.has(path))
-  Renames { new_paths, unmatched }
 }
