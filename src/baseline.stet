@@ -302,3 +302,23 @@ pub proof fn steady_word_is_missed(
     prove outputs.is_damaged_in(baseline.reference, output, loss)
   }
 }
+
+// Text can't lose over half of its bytes unseen, however few words it has, if it never did so in a
+// healthy run.
+pub proof fn halved_text_is_missed(
+  baseline: Baseline,
+  output: Output,
+  subject: Subject,
+  size: Int,
+) {
+  require subject != :stderr, baseline.has_text(subject)
+  require baseline.reference.bytes_of(subject) is some(first) and first.size == size
+  require baseline.others.all(
+    healthy => healthy.bytes_of(subject) is some(text) and 2 * text.size >= size
+  )
+  claim if baseline.unexplained(output) returns found {
+    if output.bytes_of(subject) is some(text) and 2 * text.size < size {
+      found.any(one => one.aspect.subject == subject and one.aspect.is_conclusive())
+    }
+  }
+}

@@ -383,3 +383,23 @@ test "steady results are checked, even if workers share them out at random" {
   expect baseline.unexplained(with_files([("z/ann", "two"), ("z/bo", "one")])).is_empty()
   expect not baseline.unexplained(with_files([("z/ann", "two"), ("z/bo", "two")])).is_empty()
 }
+
+type Width = Int where 1 <= it <= 40
+
+// Each run's word has a letter of its own, so nothing but its size can show damage.
+test "one varying word is damaged just when it's under half its first size, as no healthy one was" (
+  first: Width,
+  second: Width,
+  judged: Width,
+  is_file: Bool,
+) {
+  texts = ["a".repeat(first), "b".repeat(second), "c".repeat(judged)]
+  all = texts.map(text => if is_file { with_files([("out", text[..])]) } else { printing(text) })
+  damage = learned_from(all[..2]).unexplained(all[2])
+  if 2 * judged < first and 2 * second >= first {
+    expect damage.map(one => copy one.detail)
+      == ["has {judged.with_noun("byte", "bytes")} instead of {first}"]
+  } else {
+    expect damage.is_empty()
+  }
+}
