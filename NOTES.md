@@ -46,9 +46,9 @@ Where damage can't be told from variation, the owner has set these limits on rul
   one is left over.
 - If files whose paths vary swap their contents in healthy runs, but those contents are steady, each
   still has to be in one of them.
-- A repeated line is only named if there's nothing else to show for its stream or file, and it's the
-  one that came first in the first healthy run. Repeats are looked for in standard output even if
-  that isn't text.
+- A repeated line is only named if there's nothing else to show for its stream or file but a halved
+  size, and it's the one that came first in the first healthy run. Repeats are looked for in
+  standard output even if that isn't text.
 - A last line is counted with or without its break. Gaining or losing that break is damage, unless
   healthy runs do so too.
 - A limit with a flaw is rerun until that has been seen three times, or for ten runs in all. It's

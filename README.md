@@ -171,6 +171,10 @@ of lines or a part of a file's name, the words, lines and blocks around it are s
 wrong value in a part that varies can't be seen, and nor can a change to the blanks in a line that
 varies.
 
+Text on standard output or in a file is damaged if it has under half the bytes of the first healthy
+run's, unless another healthy run's had under half too. That holds even if it's all one word that
+varies. The evidence is like `out.json has 14,021 bytes instead of 30,021`, if nothing else shows it.
+
 A file whose path varies is compared with the one whose path has the same steady parts, and is
 missing if there's none. Parts end at `/`, `.`, `-` and `_`, and are counted from either end of a
 name. Where the names can't tell files apart, the tester guesses: it matches equal contents, and
@@ -227,6 +231,8 @@ only tested:
 - In text, whatever else varies, it reports more or fewer of a line, or fewer of a word, that every
   healthy run had equally often, and a change to a steady number of lines. In standard error, it
   only looks for lost words.
+- It reports text on standard output or in a file that has under half the bytes of the first healthy
+  run's, if every healthy run had at least half.
 - In binary output, it reports a change to a block that every healthy run had at the same offset.
   That doesn't cover bytes that move, as they do after a field whose length varies.
 - A stream or file only counts as repeating lines by chance once three healthy runs have each
@@ -252,8 +258,9 @@ have it in the same place.
 - If a limit's record has a run that exited with 0, and a missing file or changed bytes that nothing
   excuses, the limit is a false success, and is never said to have worked.
 - One run that exits with 0 is enough for a false success if it changed a steady number of lines or
-  a steady block, lost a steady word, or repeated a steady line where that doesn't happen by chance.
-  The exception is a run with too many differences to keep, if one of that kind was excused later.
+  a steady block, lost a steady word or over half of a text's bytes as above, or repeated a steady
+  line where that doesn't happen by chance. The exception is a run with too many differences to
+  keep, if one of that kind was excused later.
 - Every false success has evidence, and none of it is in a part that has varied. It stands against
   at least 20 healthy runs, or 100 if output varies or the damage comes and goes.
 - A finding's count is the number of the limit's runs that had that outcome. A flaw is confirmed
@@ -293,7 +300,7 @@ have it in the same place.
 ## What's only tested
 
 - Other damage inside output that varies, such as a changed word whose old value appears a varying
-  number of times, or output that's much shorter. Also that a line lost in three runs is confirmed.
+  number of times, or output that's shorter than healthy runs' in other ways. Also that a line lost in three runs is confirmed.
 - Telling damage from chance, and noticing which kinds of difference wander. That's statistical, so
   a variation that's rarer than about one run in 100, or one in 20 if it wanders, can be reported as
   unconfirmed, or with very bad luck as confirmed.

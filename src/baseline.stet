@@ -321,4 +321,10 @@ pub proof fn halved_text_is_missed(
       found.any(one => one.aspect.subject == subject and one.aspect.is_conclusive())
     }
   }
+
+  loss = Aspect { subject, property: :contents(:halved_text, 0) }
+  prove baseline.is_steady(loss)
+  prove if output.bytes_of(subject) is some(text) and 2 * text.size < size {
+    outputs.is_damaged_in(baseline.reference, output, loss)
+  }
 }

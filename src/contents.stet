@@ -8,7 +8,8 @@
 pub table Check   | conclusive: Bool {
   bytes           | true
   emptied         | true
-  halved          | true
+  halved          | true   // by `length`
+  halved_text     | true   // in bytes, since one word can be all of it
   length          | true   // in words for text, and otherwise in bytes
   shortfall       | false  // at least `at` shorter
   block           | true
@@ -38,6 +39,7 @@ pub spec fn may_fail(expected: [u8], found: [u8], check: Check, at: Int) -> Bool
     :lost_line => surplus(lines_of(expected), lines_of(found), at) < 0
     :word_tally => surplus(words_of(expected), words_of(found), at) != 0
     :block => block_of(found, expected.size, at) != block_of(expected, expected.size, at)
+    :halved_text => 2 * found.size < expected.size
     else => true
   }
 }
@@ -58,6 +60,7 @@ pub spec fn must_fail(expected: [u8], found: [u8], check: Check, at: Int) -> Boo
     :block => 0 <= at < expected.size
       and is_multiple(at, block_size(expected.size))
       and block_of(found, expected.size, at) != block_of(expected, expected.size, at)
+    :halved_text => at == 0 and 2 * found.size < expected.size
     else => false
   }
 }
@@ -251,6 +254,20 @@ pub fn line_tallies(expected: [u8], found: [u8]) -> List<Change> {
     detail: if one.is_loss { "" } else { "has more of {quoted_line(lines[one.at])}" },
     is_harmless: one.is_loss,
   })
+}
+
+// Finds whether text has under half of its bytes.
+pub fn size_changes(expected: [u8], found: [u8]) -> List<Change> {
+  claim if expected == found { result.is_empty() }
+  claim every change in result { may_fail(expected, found, change.check, change.at) }
+  claim every at: Int {
+    if reads_as_text(expected) and must_fail(expected, found, :halved_text, at) {
+      has_damage(result, :halved_text, at)
+    }
+  }
+
+  if 2 * found.size >= expected.size or not is_text(expected) { return [] }
+  [Change { check: :halved_text, detail: wrong_count(expected.size, found.size, "byte") }]
 }
 
 pub spec fn lines_of(text: [u8]) -> [[u8]] {

@@ -47,6 +47,8 @@ pub fn Aspect.is_conclusive(self) -> Bool {
     result
   }
 
+  claim if @property is :contents(:halved_text, _) { result }
+
   match @property {
     :contents(check, _) => check.conclusive
     :extra_entry(_) => false
@@ -147,6 +149,7 @@ spec fn is_checked(subject: Subject, expected: [u8], check: Check) -> Bool {
     return subject == :stdout or contents.reads_as_text(expected)
   }
 
+  if check == :halved_text { return contents.reads_as_text(expected) }
   contents.applies_to(expected, check)
 }
 
@@ -210,6 +213,7 @@ fn stream_differences(expected: Output, found: Output) -> List<Difference> {
 
   var all = about(:stdout, contents.changes(expected.stdout, found.stdout))
   all.append(about(:stdout, contents.line_tallies(expected.stdout, found.stdout)))
+  all.append(about(:stdout, contents.size_changes(expected.stdout, found.stdout)))
   all.append(about(:stderr, contents.word_changes(expected.stderr, found.stderr)))
   all
 }
@@ -217,7 +221,9 @@ fn stream_differences(expected: Output, found: Output) -> List<Difference> {
 // Whether `all` has the damage to an entry's contents, and no check that its contents pass.
 spec fn is_comparison(all: [Difference], subject: Subject, expected: Entry, found: Entry) -> Bool {
   is_sound(all, subject, expected.bytes, found.bytes)
-    and (found.kind != expected.kind or is_complete(all, subject, expected.bytes, found.bytes))
+    and if found.kind == :file and expected.kind == :file {
+      is_complete(all, subject, expected.bytes, found.bytes)
+    }
 }
 
 spec fn is_complete(all: [Difference], subject: Subject, expected: [u8], found: [u8]) -> Bool {
@@ -297,9 +303,13 @@ fn compare_entries(subject: Subject, expected: Entry, found: Entry) -> List<Diff
     all.push(difference(subject, :mode, detail))
   }
 
-  // This comes last, so that a repeated line is only shown if nothing else is wrong with the file.
+  // These come last, so that they're only shown if nothing else is wrong with the file.
   if found.bytes != expected.bytes and contents.is_text(expected.bytes) {
     all.append(about(subject, contents.line_tallies(expected.bytes, found.bytes)))
+  }
+
+  if expected.kind is :file {
+    all.append(about(subject, contents.size_changes(expected.bytes, found.bytes)))
   }
 
   all

@@ -205,7 +205,7 @@ spec fn Sweep.is_plainly_damaged(self, made: Run, aspect: Aspect) -> Bool {
     and @baseline.is_steady(aspect)
     and @baseline.wanderings_of(aspect.family()) < 3
     and (aspect.family_across_files() is not some(wider) or @baseline.wanderings_of(wider) < 3)
-    and (aspect.property is :contents(:line_count | :word_tally | :block, _)
+    and (aspect.property is :contents(:line_count | :word_tally | :block | :halved_text, _)
       or (aspect.property is :contents(:line_tally, _)
         and @baseline.surprises_in(aspect.subject) < 3))
 }
@@ -394,11 +394,40 @@ fn Sweep.add_healthy(edit self, made: Run) {
   }
 
   if @baseline.varying.size == known { return }
-  wandering = @baseline.wandering()
   for edit trial in @trials {
-    trial.erratic = @baseline.erratic()
-    trial.wandering = wandering
-    trial.reconsider(@baseline.varying, edit @store)
+    catch_up(edit trial, proof_only(earlier), @baseline, edit @store)
+  }
+}
+
+// Applies to a trial what `baseline` has learned since it was `known`.
+fn catch_up(edit trial: Trial, known: ProofOnly<Baseline>, baseline: Baseline, edit store: Store) {
+  proved require is_faithful(trial, known)
+  proved require every aspect in known.varying { baseline.varying.has(aspect) }
+  proved require every attempt in trial.attempts { has_steady_damage(attempt.origin, baseline) }
+  claim is_faithful(trial, baseline)
+  claim trial.limit == old trial.limit and trial.attempts.size == old trial.attempts.size
+  claim trial.is_unpacked() or not (old trial).is_unpacked()
+  claim every index, attempt in trial.attempts {
+    attempt.follows((old trial).attempts[index], baseline.varying)
+  }
+
+  spec outdated = trial
+  trial.erratic = baseline.erratic()
+  trial.wandering = baseline.wandering()
+  trial.reconsider(baseline.varying, edit store)
+  prove every index, attempt in trial.attempts { is_true_record(attempt, baseline) } by {
+    record_stays_true(outdated.attempts[index], known, attempt, baseline)
+  }
+}
+
+proof fn record_stays_true(before: Attempt, known: Baseline, after: Attempt, baseline: Baseline) {
+  require is_true_record(before, known), after.follows(before, baseline.varying)
+  require has_steady_damage(before.origin, baseline)
+  require every aspect in known.varying { baseline.varying.has(aspect) }
+  claim is_true_record(after, baseline)
+
+  prove every one in before.origin.differences {
+    if is_crowded_out(one, before, known) { is_crowded_out(one, after, baseline) }
   }
 }
 

@@ -139,7 +139,7 @@ pub fn Finding.is_unconfirmed(self) -> Bool {
 }
 
 spec fn Trial.sightings(self, aspect: Aspect) -> Int {
-  @attempts.count(attempt => attempt.differences.any(one => one.aspect == aspect))
+  @attempts.count(attempt => attempt.shows(aspect))
 }
 
 // Whether a run's output counts as damaged, given the limit's other runs.
@@ -457,12 +457,40 @@ pub fn Trial.pack(edit self, edit store: Store) {
   claim every at, attempt in @attempts { attempt.record() == (old @attempts)[at].differences }
 
   leading = @leading_damage()
-  for edit attempt in @attempts {
-    at_hand = attempt.differences.filter(one => leading.has(one.aspect))
-    if at_hand.is_empty() { continue }
-    attempt.packed = store.bundle(attempt.differences)
-    attempt.differences = at_hand
+  spec whole = self
+  for edit attempt in @attempts { attempt.pack(leading, edit store) }
+  prove every aspect in leading { @sightings(aspect) == whole.sightings(aspect) } by {
+    sightings_agree(@attempts, whole.attempts, aspect)
   }
+
+  prove every aspect in leading { @counts(aspect) }
+  prove every attempt in @attempts {
+    attempt.packed is none or attempt.differences.any(one => leading.has(one.aspect))
+  }
+}
+
+spec fn Attempt.shows(self, aspect: Aspect) -> Bool {
+  @differences.any(one => one.aspect == aspect)
+}
+
+proof fn sightings_agree(left: [Attempt], right: [Attempt], aspect: Aspect) {
+  require left.size == right.size
+  require every at in 0..left.size { left[at].shows(aspect) == right[at].shows(aspect) }
+  claim left.count(attempt => attempt.shows(aspect))
+    == right.count(attempt => attempt.shows(aspect))
+}
+
+// A run with none of the leading damage is left as it is.
+fn Attempt.pack(edit self, leading: Set<Aspect>, edit store: Store) {
+  proved require @packed is none
+  claim @follows(old self, Set()) and @record() == old @differences
+  claim every aspect in leading { @shows(aspect) == (old self).shows(aspect) }
+  claim @packed is none or @differences.any(one => leading.has(one.aspect))
+
+  at_hand = @differences.filter(one => leading.has(one.aspect))
+  if at_hand.is_empty() { return }
+  @packed = store.bundle(@differences)
+  @differences = at_hand
 }
 
 fn Trial.leading_damage(self) -> Set<Aspect> {
