@@ -403,3 +403,16 @@ test "one varying word is damaged just when it's under half its first size, as n
     expect damage.is_empty()
   }
 }
+
+type Separators = Int where 0 <= it <= 5
+
+test "once a random name has had another number of separators, it may have any number" (
+  counts: [Separators; 3],
+) {
+  all = List.filled_by(3, run => {
+    path: Text = "out-{"x{run}_".repeat(counts[run])}x{run}.json"
+    folder_with([path])
+  })
+
+  if counts[0] != counts[1] { expect learned_from(all[..2]).unexplained(all[2]).is_empty() }
+}
