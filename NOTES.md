@@ -44,6 +44,7 @@ Where damage can't be told from variation, the owner has set these limits on rul
   alike.
 - A missing file whose path varies is shown with a new file of its depth that's "there instead", if
   one is left over.
+- A path that varies has to keep its number of parts, unless a healthy run's had another number.
 - If files whose paths vary swap their contents in healthy runs, but those contents are steady, each
   still has to be in one of them.
 - A repeated line is only named if there's nothing else to show for its stream or file but a halved

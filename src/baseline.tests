@@ -199,6 +199,7 @@ test "a repeated line comes after all else that's wrong with its file" {
 test "a file with a process ID in its name still has to get its last name" {
   baseline = learned_from([with_files([("out-1.csv", "ok")]), with_files([("out-2.csv", "ok")])])
   expect not baseline.unexplained(with_files([("out-3.tmp", "ok")])).is_empty()
+  expect not baseline.unexplained(with_files([("out-3.csv.csv", "ok")])).is_empty()
 }
 
 test "a file that's sometimes there doesn't excuse another that's left over" {

@@ -26,6 +26,7 @@ pub type Property =
   | presence
   | name
   | name_part(Place)
+  | part_count
   | contents_under_any_name  // Workers with steady names may share out steady results at random.
   | kind
   | mode
@@ -42,7 +43,7 @@ pub data Difference { aspect: Aspect, detail: Text, is_harmless: Bool = false }
 // Whether one run that differs in this is enough to show damage.
 pub fn Aspect.is_conclusive(self) -> Bool {
   claim if @property is :presence | :name | :kind | :contents(:bytes, _) { result }
-  claim if @property is :name_part(_) | :mode | :extra_entries { result }
+  claim if @property is :name_part(_) | :part_count | :mode | :extra_entries { result }
   claim if @property is :contents(:emptied | :length | :block | :line_count | :word_tally, _) {
     result
   }
@@ -280,6 +281,10 @@ fn name_differences(path: Text, new_path: Str) -> List<Difference> {
   var all: List<Difference> = [difference(:entry(path), :name, detail)]
   for place in changed_places(path, new_path) {
     all.push(difference(:entry(path), :name_part(place), detail))
+  }
+
+  if name_parts(path).size != name_parts(new_path).size {
+    all.push(difference(:entry(path), :part_count, detail))
   }
 
   all

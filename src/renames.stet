@@ -27,12 +27,11 @@ fn parts_of(path: Str) -> List<Part> {
   parts
 }
 
-// Returns the places at which two paths have different parts.
+// Returns the places of the expected path at which the found one has another part.
 pub fn changed_places(expected: Str, found: Str) -> List<Place> {
   wanted = texts_by_place(expected)
   made = texts_by_place(found)
   wanted.keys().filter(place => made.get(place) != wanted.get(place))
-    + made.keys().filter(place => not wanted.has(place))
 }
 
 fn texts_by_place(path: Str) -> Map<Place, Str> {
