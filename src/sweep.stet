@@ -226,6 +226,11 @@ proof fn damage_is_on_record(sweep: Sweep, trial: Trial, attempt: Attempt, aspec
   claim trial.belongs_under(:false_success)
 
   prove attempt.origin.differences.any(one => one.aspect == aspect)
+
+  // A packed run is known to be damaged, and any other has damage of this kind at hand.
+  prove attempt.packed is not none
+    or attempt.differences.any(one => one.aspect.family() == aspect.family())
+  prove trial.is_damaged(attempt)
 }
 
 proof fn limits_differ(trials: [Trial]) {
@@ -373,7 +378,7 @@ fn Sweep.learn<E>(edit self, run: fn(Request) -> Run fails E) {
 // What a healthy run shows to vary is excused in earlier trials too.
 fn Sweep.add_healthy(edit self, made: Run) {
   claim identical(@baseline.others, old @baseline.others + [made.output])
-  claim has_same_runs(@trials, old @trials)
+  claim has_same_runs(@trials, old @trials) and @work_killed_after == old @work_killed_after
 
   @healthy_runs += 1
   @slowest = max(@slowest, made.elapsed)
@@ -425,10 +430,6 @@ proof fn record_stays_true(before: Attempt, known: Baseline, after: Attempt, bas
   require has_steady_damage(before.origin, baseline)
   require every aspect in known.varying { baseline.varying.has(aspect) }
   claim is_true_record(after, baseline)
-
-  prove every one in before.origin.differences {
-    if is_crowded_out(one, before, known) { is_crowded_out(one, after, baseline) }
-  }
 }
 
 fn Sweep.excuse_killed_work(edit self, time: Duration) {
@@ -684,9 +685,6 @@ fn Sweep.abridge_latest(edit self, at: Int) {
   spec whole = attempt
   prove is_true_record(whole, @baseline)
   attempt.abridge(earlier)
-  prove every one in attempt.origin.differences {
-    if is_crowded_out(one, whole, @baseline) { is_crowded_out(one, attempt, @baseline) }
-  }
 
   prove every one in whole.differences {
     attempt.differences.has(one) or is_crowded_out(one, attempt, @baseline)

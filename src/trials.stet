@@ -464,9 +464,6 @@ pub fn Trial.pack(edit self, edit store: Store) {
   }
 
   prove every aspect in leading { @counts(aspect) }
-  prove every attempt in @attempts {
-    attempt.packed is none or attempt.differences.any(one => leading.has(one.aspect))
-  }
 }
 
 spec fn Attempt.shows(self, aspect: Aspect) -> Bool {
