@@ -90,7 +90,7 @@ Where damage can't be told from variation, the owner has set these limits on rul
 - Output that depends on the limit by design, as that of `ulimit -n` does, counts as damaged.
 - The files of two runs are held in memory, and comparing text that differs takes some hundreds of
   bytes for each line. A file is read only to 16 MiB past the size of the largest healthy one.
-- Until the report, each file that a run emptied or cut short takes about a kilobyte more.
+- Until the report, each file that a run emptied or cut short takes one or two kilobytes more.
 - Ctrl-C kills the current run and removes the copy. No report is printed.
 - `--keep` changes nothing but the report's last line, unless something can't be saved. A suspect
   run that couldn't be saved doesn't count as that if it's excused later.

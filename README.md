@@ -14,9 +14,9 @@ the copy is neither reset nor compared. `--help` lists the options.
 An absolute path would lead the command to your original samples. So if an argument after the
 program, whole or after its first `=`, is an absolute path to the samples folder or to something
 inside it, the tester exits with 2 before any run. That holds even if the path goes through a link,
-or doesn't exist yet. Other absolute paths are passed as they are, and /dev/stdin and its kind always
-are. A path inside a script or the environment isn't noticed, and nor is one that's joined to an
-option, as in `-o/path`.
+or doesn't exist yet. Other absolute paths are passed as they are, and /dev/stdin and its kind
+always are. A path inside a script or the environment isn't noticed, and nor is one that's joined to
+an option, as in `-o/path`.
 
 A relative path to the program is looked for from the current folder, and then in the copy. PATH is
 searched in order, and each relative or empty entry is looked for in the same two places. The
@@ -173,7 +173,8 @@ varies.
 
 Text on standard output or in a file is damaged if it has under half the bytes of the first healthy
 run's, unless another healthy run's had under half too. That holds even if it's all one word that
-varies. The evidence is like `out.json has 14,021 bytes instead of 30,021`, if nothing else shows it.
+varies. If nothing else shows the damage, the evidence is like
+`out.json has 14,021 bytes instead of 30,021`.
 
 A file whose path varies is compared with the one whose path has the same steady parts, and is
 missing if there's none. Parts end at `/`, `.`, `-` and `_`, and are counted from either end of a
@@ -249,9 +250,9 @@ have it in the same place.
   record once, with its own ending, under the limit that it was given.
 - A run's record has just those of its differences that no healthy run has shown. If there are too
   many, it keeps at least the first 200 of each kind, and is marked as incomplete.
-- The record of a damaged run is packed to save memory. That loses no difference, and a run only
-  stays packed while it counts as a false success. That packing changes no finding's count or
-  evidence is only tested.
+- The record of a damaged run is packed to save memory. Unpacking it gives back just the differences
+  that haven't been excused meanwhile, and a run only stays packed while it counts as a false
+  success. That packing changes no finding's count or evidence is only tested.
 - Every limit that was tried is listed: under each flaw that it showed, or else under each harmless
   outcome. So a run that hung or died of a signal is always listed as hung or crashed.
 - A failure with one of the three kinds of crash line is never called honest.
@@ -287,8 +288,8 @@ have it in the same place.
 **Starting and stopping a run**
 - A run only starts after the step that refreshes its folder has succeeded. That this step copies
   the samples, and that the run starts in that copy, is only tested.
-- No run starts until the arguments have been searched for an absolute path to the samples, and none
-  was found. The search itself is only tested.
+- No run starts until the search for an absolute path to the samples has found none. That it's given
+  all of the arguments, and finds every such path, is only tested.
 - The runtime is asked to start a run with no extra descriptors, with both the soft and the hard
   limit that the sweep chose, and as a process tree that can be killed whole.
 - For standard input, it's asked to open the copy of the input that was just made, anew and only for
@@ -311,6 +312,7 @@ have it in the same place.
   failure.
 - The text of the report, which is read back and compared with a model of the runs, and that the
   tool prints it and exits with its code.
+- Which program a relative path or PATH leads to.
 - On real processes: that no descriptor leaks, that the limit takes effect, that output is captured
   whole, what's read from /proc, and that the copy is faithful and the original untouched, even if
   the program is one of the samples.
