@@ -434,7 +434,7 @@ proof fn record_stays_true(before: Attempt, known: Baseline, after: Attempt, bas
 
 fn Sweep.excuse_killed_work(edit self, time: Duration) {
   proved require @plan.linger is not none
-  claim has_same_runs(@trials, old @trials)
+  claim has_same_runs(@trials, old @trials) and @work_killed_after == time
 
   @work_killed_after = time
   for edit trial in @trials { trial.excuse_killed_work() }
