@@ -301,7 +301,8 @@ have it in the same place.
 ## What's only tested
 
 - Other damage inside output that varies, such as a changed word whose old value appears a varying
-  number of times, or output that's shorter than healthy runs' in other ways. Also that a line lost in three runs is confirmed.
+  number of times, or output that's shorter than healthy runs' in other ways. Also that a line lost
+  in three runs is confirmed.
 - Telling damage from chance, and noticing which kinds of difference wander. That's statistical, so
   a variation that's rarer than about one run in 100, or one in 20 if it wanders, can be reported as
   unconfirmed, or with very bad luck as confirmed.
