@@ -4,41 +4,30 @@
 None.
 
 ## Rules that must always hold
-1. If my command exits with 0 and its output is missing or damaged, I'm told.
-2. Output that already varies between healthy runs is never blamed on the limit.
+1. If my command exits with 0 and its output is missing or damaged, I'm told. That includes a line
+   that it repeats more often than every healthy run steadily did. It also includes background work
+   that the tester cuts short, which I'm told of by a refusal, a finding or the report's third line.
+2. Output that already varies between healthy runs is never blamed on the limit, and nor is
+   background work that a healthy run also left running.
 3. My command starts with descriptors 0, 1 and 2 and no others, under the limit that's reported.
-4. A run that hangs or prints without end is stopped, with all that it started, before the next
-begins.
-5. Every run gets a fresh copy of my folder, and the tester never changes the original.
-6. A flaw is only called confirmed if it happened again.
-7. If my command fails with a crash line, that limit is never listed as an honest failure.
-8. If my command exits with 0 and repeats a line more often than every healthy run steadily did, I'm
-   told.
-9. If my command exits with 0 and the tester cuts its background work short, I'm told, by a refusal,
-   a finding or the report's third line.
-10. Background work that a healthy run also left running is never blamed on the limit.
-11. Whatever `--linger` is, all of a run that can be killed is gone before the next begins.
-12. When the report says that runs were kept, each flaw in it has just one, which is the run behind
-    its evidence, byte for byte, and no other limited run is there.
-13. Keeping never changes my samples, and never overwrites or removes anything that was there
-    before.
-14. Every run is given the same input, whole and from its first byte, however much of it an earlier
-    run read.
-15. If I name a sample by its absolute path, as an argument or after its first `=`, my command isn't
-    run.
+4. A run that hangs or prints without end is stopped. Whatever `--linger` is, all of a run that can
+   be killed is gone before the next begins.
+5. Every run gets a fresh copy of my samples, and the tester never changes the originals. Nor does
+   `--keep` overwrite or remove anything that was there before. If I name a sample by its absolute
+   path, as an argument or after its first `=`, my command isn't run.
+6. Every run is given the same input, whole and from its first byte, however much of it an earlier
+   run read.
+7. A flaw is only called confirmed if it happened again.
+8. If my command fails with a crash line, that limit is never listed as an honest failure.
+9. When the report says that runs were kept, each flaw in it has just one, which is the run behind
+   its evidence, byte for byte, and no other limited run is there.
 
-Where damage can't be told from variation, the owner has set these limits on rules 1, 2 and 8:
-- Where healthy runs keep repeating different lines, a repeat needs three runs at a limit.
-- A kind of difference that wanders in healthy runs needs five sightings in one place.
-- A line whose count varies is reported as lost if the first healthy run had it least often, and a
-  limited run has it less often still.
-- A new line where the number of lines varies needn't be caught, nor blanks that move in a varying
-  line.
+Where damage can't be told from variation, the owner has set limits on rules 1 and 2. They're in
+README.md, under "How output is judged".
 
 ## Other rules
 - Damage that doesn't repeat is reported as unconfirmed, so the limit is neither said to work nor
   blamed.
-- Standard error may gain text, but may not lose words that every healthy run printed.
 - A file that's left over is damage. If healthy runs leave some too, it counts when three runs at a
   limit leave one that's named like none of theirs. Parts of a name that have a digit all look
   alike.
@@ -58,13 +47,11 @@ Where damage can't be told from variation, the owner has set these limits on rul
   is tried again, within its ten runs.
 - A healthy run that fails ends the test with no report, even midway. Unless `--timeout` is given,
   healthy runs get five minutes, or twice `--linger` if that's longer.
-- The default timeout is at least twice a given `--linger`, and that isn't rounded. A `--timeout`
-  has to be longer than a given `--linger`, but needn't be longer than the default one.
+- A default timeout that's twice `--linger` isn't rounded to whole seconds.
 - "Never started" means that the program couldn't be executed, or that it exited with 127 and the
   first thing it printed was the dynamic loader's complaint.
-- Death by any signal is a crash, and so are a shell's exit codes for SIGILL, SIGTRAP, SIGABRT,
-  SIGBUS, SIGFPE and SIGSEGV. Any other nonzero exit with no crash line is an honest failure,
-  whatever files it left.
+- The shell's exit codes that count as a crash are those for SIGILL, SIGTRAP, SIGABRT, SIGBUS,
+  SIGFPE and SIGSEGV. A failure is honest whatever files it left.
 - A run that prints more than `--max-output`, on both streams together, is listed as hung.
 - A run that the terminal stops, for reading it or changing its modes, is listed as hung at once.
 - If a process of a hung run is still alive ten seconds after it was killed, the test ends with no
@@ -77,7 +64,7 @@ Where damage can't be told from variation, the owner has set these limits on rul
 - Each run's standard input is a copy of its own, so writing to /dev/stdin changes neither the
   original nor what the next run reads. It has the original's modification time and mode, except
   that its owner can always read it. A hung run shows it as `input`, beside the copy of the samples.
-- `--input -` is refused, and so is `--input /dev/null`, which isn't a regular file.
+- `--input -` is refused.
 - A relative entry in PATH that has the program in the copy comes before any later entry, even
   though a shell would pass over it. A program that's found from the current folder sees its
   absolute path as its name.
@@ -92,8 +79,7 @@ Where damage can't be told from variation, the owner has set these limits on rul
   bytes for each line. A file is read only to 16 MiB past the size of the largest healthy one.
 - Until the report, each file that a run emptied or cut short takes one or two kilobytes more.
 - Ctrl-C kills the current run and removes the copy. No report is printed.
-- `--keep` changes nothing but the report's last line, unless something can't be saved. A suspect
-  run that couldn't be saved doesn't count as that if it's excused later.
+- With `--keep`, a suspect run that couldn't be saved does no harm if it's excused later.
 - The `--keep` folder isn't made or touched until the test is over. Missing folders above it are
   made with it, and those stay even if it then has to be removed.
 - A `--keep` folder that's new but can't be made counts as something that can't be saved. So does a
