@@ -20,6 +20,19 @@ expect_exit() {
   expect_tidy
 }
 
+# Tries in/job.sh. Takes the exit code, the highest limit, the lowest limit and any more options.
+try_job() {
+  job_code=$1 highest=$2 lowest=$3
+  shift 3
+  expect_exit $job_code --samples in --from $highest --to $lowest --timeout 5s "$@" bash job.sh
+}
+
+# Saves standard input as in/job.sh, in which $n is then the number of runs before this one.
+write_counted_job() {
+  echo 0 > count
+  { echo 'read -r n < "$HERE/count"; echo $((n + 1)) > "$HERE/count"'; cat; } > in/job.sh
+}
+
 expect_tidy() {
   [ -z "$(ls -A scratch)" ] || fail "the tool left files behind"
 }

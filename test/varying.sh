@@ -1,15 +1,10 @@
 #!/bin/sh
-# Tests damage that's among names or words that vary.
+# Tests damage that's among names, words or bytes that vary.
 set -eu
 . "$(dirname "$0")/helpers.sh"
 
-try() { expect_exit $1 --samples in --from 21 --to 20 --timeout 5s bash job.sh; }
-
 # The two folders swap their order from run to run.
-cat > in/job.sh <<'END'
-count=$HERE/count
-read -r n < $count
-echo $((n + 1)) > $count
+write_counted_job <<'END'
 if [ $((n % 2)) = 0 ]; then x=a$n y=b$n; else x=b$n y=a$n; fi
 rows=200
 [ $(ulimit -n) = 20 ] && rows=100
@@ -17,8 +12,7 @@ mkdir job-$x job-$y
 { echo run$n; seq 100; } > job-$x/rows100.txt
 { echo run$n; seq $rows; } > job-$y/rows200.txt
 END
-echo 0 > count
-try 1
+try_job 1 21 20
 expect_report <<'END'
 Tried limits 21-20, with a timeout of 5s, against 100 healthy runs.
 Ignored the parts that varied in: job-a0, job-a0/rows100.txt, job-b0, job-b0/rows200.txt
@@ -34,7 +28,7 @@ END
 
 sed -i /ulimit/d in/job.sh
 echo 0 > count
-try 0
+try_job 0 21 20
 expect_report <<'END'
 Tried limits 21-20, with a timeout of 5s, against 5 healthy runs.
 Ignored the parts that varied in: job-a0, job-a0/rows100.txt, job-b0, job-b0/rows200.txt
@@ -44,13 +38,77 @@ Worked: 21-20
 No limit made the command crash, hang or falsely claim success.
 END
 
+# A result keeps its temporary extension, and its name has more parts in some runs than in others.
+write_counted_job <<'END'
+ending=json
+if [ $(ulimit -n) = 20 ]; then ending=part; fi
+if [ $((n % 2)) = 0 ]; then name=r$n; else name=r${n}_x$n; fi
+echo 42 > $name.$ending
+END
+try_job 1 21 20
+expect_report <<'END'
+Tried limits 21-20, with a timeout of 5s, against 100 healthy runs.
+Ignored the parts that varied in: r0.json
+
+Worked: 21
+
+Falsely claimed success: 20
+  at 20: exited with 0 (3 of 3 runs)
+    r0.json is missing, and r6.part is there instead
+
+The command doesn't always fail cleanly when it runs out of descriptors.
+END
+
+# A late healthy run excuses the first sign of damage, so the next one is shown.
+write_counted_job <<'END'
+if [ $(ulimit -n) = 20 ]; then echo 'total 0'; exit 0; fi
+if [ $n != 15 ]; then echo warm; fi
+echo 'total 42'
+END
+try_job 1 21 20
+expect_report <<'END'
+Tried limits 21-20, with a timeout of 5s, against 100 healthy runs.
+Ignored the parts that varied in: standard output
+
+Worked: 21
+
+Falsely claimed success: 20
+  at 20: exited with 0 (3 of 3 runs)
+    standard output lacks "total 42"
+
+The command doesn't always fail cleanly when it runs out of descriptors.
+END
+
+# A binary file is damaged after a field that varies, and standard error loses a word.
+cat > in/job.sh <<'END'
+body=payload! passed=3
+if [ $(ulimit -n) = 20 ]; then body=payXoad! passed=2; fi
+printf '\0BIN%04d%s' $((RANDOM % 10000)) $body > data.bin
+echo $passed passed >&2
+END
+try_job 1 21 20
+expect_report <<'END'
+Tried limits 21-20, with a timeout of 5s, against 100 healthy runs.
+Ignored the parts that varied in: data.bin
+
+Worked: 21
+
+Falsely claimed success: 20
+  at 20: exited with 0 (3 of 3 runs)
+    standard error lacks "3"
+    data.bin differs near byte 8
+    it said: 2 passed
+
+The command doesn't always fail cleanly when it runs out of descriptors.
+END
+
 # One long word loses nearly all of its bytes.
 cat > in/job.sh <<'END'
 size=30000
 [ $(ulimit -n) = 20 ] && size=0
 printf '%s%0*d\n' $(date +%N) $size 0
 END
-try 1
+try_job 1 21 20
 expect_report <<'END'
 Tried limits 21-20, with a timeout of 5s, against 100 healthy runs.
 Ignored the parts that varied in: standard output
@@ -70,7 +128,7 @@ size=30000
 [ $(ulimit -n) = 20 ] && size=14000
 printf '{"data":"%s%0*d"}\n' $(date +%N) $size 0 > out.json
 END
-try 1
+try_job 1 21 20
 expect_report <<'END'
 Tried limits 21-20, with a timeout of 5s, against 100 healthy runs.
 Ignored the parts that varied in: out.json
@@ -88,7 +146,7 @@ END
 cat > in/job.sh <<'END'
 printf '%s%0*d\n' $(date +%N) 30000 0
 END
-try 0
+try_job 0 21 20
 expect_report <<'END'
 Tried limits 21-20, with a timeout of 5s, against 5 healthy runs.
 Ignored the parts that varied in: standard output
