@@ -10,14 +10,7 @@ expect_text err 'name it relative to the samples'
 seq 9 | cmp - in/a.txt || fail "the sample was changed"
 
 expect_exit 0 --samples in --from 21 --to 20 --timeout 5s cat a.txt /dev/null /dev/stdin
-expect_report <<'END'
-Tried limits 21-20, with a timeout of 5s, against 5 healthy runs.
-Healthy output never varied.
-
-Worked: 21-20
-
-No limit made the command crash, hang or falsely claim success.
-END
+expect_clean_report 5 "$never_varied"
 
 # The rest tries every way to a place. The command leaves a mark, with the arguments that it got.
 mkdir in/sub other input

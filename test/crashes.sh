@@ -14,7 +14,7 @@ if [ $(ulimit -n) = 19 ]; then
   exit 2
 fi
 END
-expect_exit 1 -s in --from 21 --to 19 --timeout 5s bash job.sh
+try_job 1 21 19
 expect_report <<'END'
 Tried limits 21-19, with a timeout of 5s, against 8 healthy runs.
 Healthy output never varied.
@@ -39,7 +39,7 @@ if [ $(ulimit -n) = 20 ]; then
   exit 1
 fi
 END
-expect_exit 1 -s in --from 21 --to 20 --timeout 5s bash job.sh
+try_job 1 21 20
 expect_report <<'END'
 Tried limits 21-20, with a timeout of 5s, against 8 healthy runs.
 Healthy output never varied.
@@ -64,7 +64,7 @@ if [ $(ulimit -n) = 19 ]; then
   exit 101
 fi
 END
-expect_exit 1 -s in --from 21 --to 19 --timeout 5s bash job.sh
+try_job 1 21 19
 expect_report <<'END'
 Tried limits 21-19, with a timeout of 5s, against 11 healthy runs.
 Healthy output never varied.
@@ -95,7 +95,7 @@ if [ $(ulimit -n) = 19 ]; then
   exit 1
 fi
 END
-expect_exit 0 -s in --from 21 --to 19 --timeout 5s bash job.sh
+try_job 0 21 19
 expect_report <<'END'
 Tried limits 21-19, with a timeout of 5s, against 5 healthy runs.
 Healthy output never varied.

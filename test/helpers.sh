@@ -27,6 +27,14 @@ try_job() {
   expect_exit $job_code --samples in --from $highest --to $lowest --timeout 5s "$@" bash job.sh
 }
 
+# Takes the text of a job and any more options, and checks that it works with steady output.
+expect_works() {
+  printf '%s\n' "$1" > in/job.sh
+  shift
+  try_job 0 21 20 "$@"
+  expect_clean_report 5 "$never_varied"
+}
+
 # Saves standard input as in/job.sh, in which $n is then the number of runs before this one.
 write_counted_job() {
   echo 0 > count
@@ -49,6 +57,45 @@ expect_line() {
 expect_report() {
   diff - out || fail "the report isn't as expected"
 }
+
+never_varied='Healthy output never varied.'
+
+# Checks the whole report of a job that worked at limits 21 and 20. Takes the number of healthy
+# runs, and then the lines that say what they showed.
+expect_clean_report() {
+  expect_report <<END
+$(introduction "$@")
+
+Worked: 21-20
+
+No limit made the command crash, hang or falsely claim success.
+END
+}
+
+# The same, for a job that always claims success falsely at 20. Standard input has the evidence.
+expect_false_success_report() {
+  evidence=$(sed 's/^/    /')
+  expect_report <<END
+$(introduction "$@")
+
+Worked: 21
+
+Falsely claimed success: 20
+  at 20: exited with 0 (3 of 3 runs)
+$evidence
+
+The command doesn't always fail cleanly when it runs out of descriptors.
+END
+}
+
+introduction() {
+  echo "Tried limits 21-20, with a timeout of 5s, against $1 healthy runs."
+  shift
+  printf '%s\n' "$@"
+}
+
+# Lists all that's in these folders, with the details that any change would show in.
+describe() { find "$@" -printf '%p %m %s %T@ %C@\n' | sort; }
 
 # Checks all the names in a folder, which are given in byte order.
 expect_names() {

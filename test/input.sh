@@ -5,47 +5,25 @@ set -eu
 
 mkdir data
 printf '%s\n' one two three four five > in/a.txt
+
+# The tool has an input of its own, which no run should get or read from.
 echo 'not this' > own_input
+exec < own_input
 
-# Takes an exit code, a script for bash and any more options.
-try_job() {
-  job_code=$1
-  printf '%s\n' "$2" > in/job.sh
-  shift 2
-  expect_exit $job_code -s in --from 21 --to 20 --timeout 5s "$@" bash job.sh < own_input
-}
-
-expect_works() {
-  try_job 0 "$@"
-  expect_report <<END
-Tried limits 21-20, with a timeout of 5s, against 5 healthy runs.
-Healthy output never varied.
-
-Worked: 21-20
-
-No limit made the command crash, hang or falsely claim success.
-END
-}
-
-try_job 1 'if [ $(ulimit -n) = 20 ]; then head -n 3; else cat; fi' --input in/a.txt
-expect_report <<END
-Tried limits 21-20, with a timeout of 5s, against 20 healthy runs.
-Healthy output never varied.
-
-Worked: 21
-
-Falsely claimed success: 20
-  at 20: exited with 0 (3 of 3 runs)
-    standard output has 3 lines instead of 5
-
-The command doesn't always fail cleanly when it runs out of descriptors.
+echo 'if [ $(ulimit -n) = 20 ]; then head -n 3; else cat; fi' > in/job.sh
+try_job 1 21 20 --input in/a.txt
+expect_false_success_report 20 "$never_varied" <<'END'
+standard output has 3 lines instead of 5
 END
 
 # Each run begins at the first byte, though the last one stopped partway.
-try_job 0 'read -r first
+cat > in/job.sh <<'END'
+read -r first
 [ "$first" = one ] || exit 9
-if [ $(ulimit -n) = 20 ]; then echo "stopped after $first" >&2; exit 1; fi' --input in/a.txt
-expect_report <<END
+if [ $(ulimit -n) = 20 ]; then echo "stopped after $first" >&2; exit 1; fi
+END
+try_job 0 21 20 --input in/a.txt
+expect_report <<'END'
 Tried limits 21-20, with a timeout of 5s, against 5 healthy runs.
 Healthy output never varied.
 
@@ -80,7 +58,7 @@ outside='set -e
 [ "$(stat -c "%F %s" -)" = "regular file 8" ]
 [ "$(cat)" = "no break" ]'
 expect_works "$outside" --input data/b.txt
-try_job 0 "$outside" --input data/b.txt --keep ev
+try_job 0 21 20 --input data/b.txt --keep ev
 expect_names ev 'healthy report.txt'
 expect_names ev/healthy 'files stderr stdout'
 expect_names ev/healthy/files job.sh
@@ -91,8 +69,9 @@ expect_works 'cmp - "$HERE/data/binary"' --input link
 
 mkfifo pipe
 ln -s nowhere dangling
+echo 'touch "$HERE/ran"' > in/job.sh
 for file in in/missing.txt data pipe dangling /dev/null -; do
-  try_job 2 'touch "$HERE/ran"' --input $file --keep unused
+  try_job 2 21 20 --input $file --keep unused
   expect_text err --input
   [ ! -s out ] && [ ! -e ran ] && [ ! -e unused ] || fail "$file wasn't refused at the start"
 done
@@ -131,3 +110,5 @@ done
 mkdir below
 (cd below && "$PROGRAM" -s ../in --input ../data/b.txt --from 20 --to 20 \
   bash -c "$is_intact" job --input other > ../out 2> ../err) || fail "the wrong --input was used"
+
+[ "$(cat)" = 'not this' ] || fail "the tool's own input was read"

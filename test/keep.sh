@@ -14,7 +14,7 @@ case $limit in
   *) seq 5 > out.txt ;;
 esac
 END
-expect_exit 1 -s in --from 21 --to 18 --timeout 5s --keep ev bash job.sh
+try_job 1 21 18 --keep ev
 expect_report <<'END'
 Tried limits 21-18, with a timeout of 5s, against 23 healthy runs.
 Healthy output never varied.
@@ -51,7 +51,6 @@ printf '%s\n' start first last half away pipe > expected
 
 # A folder that's in use or among the samples is refused before any run.
 ln -s in alias
-describe() { find "$@" -printf '%p %m %s %T@ %C@\n' | sort; }
 describe in ev > before
 for folder in ev ev/report.txt in in/../in/ev alias/new/ev; do
   expect_exit 2 -s in --keep $folder touch "$HERE/ran"

@@ -10,23 +10,14 @@ for n in 1 2 3 4 5 6 7 8; do
   if [ $(ulimit -n) = 20 ] && [ $n != 1 ]; then :; else seq 200; fi > $n.out
 done
 END
-expect_exit 1 --samples in --from 21 --to 20 --timeout 5s bash job.sh
-expect_report <<'END'
-Tried limits 21-20, with a timeout of 5s, against 20 healthy runs.
-Healthy output never varied.
-
-Worked: 21
-
-Falsely claimed success: 20
-  at 20: exited with 0 (3 of 3 runs)
-    2.out is empty
-    3.out is empty
-    4.out is empty
-    5.out is empty
-    6.out is empty
-    and 2 more
-
-The command doesn't always fail cleanly when it runs out of descriptors.
+try_job 1 21 20
+expect_false_success_report 20 "$never_varied" <<'END'
+2.out is empty
+3.out is empty
+4.out is empty
+5.out is empty
+6.out is empty
+and 2 more
 END
 
 [ -x /usr/bin/time ] || { echo "this needs GNU time" > "$SKIP_FILE"; exit 0; }

@@ -91,17 +91,8 @@ echo one > a.out
 if [ $(ulimit -n) = 20 ]; then chmod 600 a.out; mkdir b.out; echo x > c.tmp; else echo two > b.out; fi
 END
 try_job 1 21 20
-expect_report <<'END'
-Tried limits 21-20, with a timeout of 5s, against 20 healthy runs.
-Healthy output never varied.
-
-Worked: 21
-
-Falsely claimed success: 20
-  at 20: exited with 0 (3 of 3 runs)
-    a.out has mode 600 instead of 644
-    b.out is a folder instead of a file
-    the folder has c.tmp left over
-
-The command doesn't always fail cleanly when it runs out of descriptors.
+expect_false_success_report 20 "$never_varied" <<'END'
+a.out has mode 600 instead of 644
+b.out is a folder instead of a file
+the folder has c.tmp left over
 END

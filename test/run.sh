@@ -28,9 +28,8 @@ expect_line 'Healthy output never varied.'
 mkdir in/sub
 echo two > in/sub/b
 chmod 500 in/sub
-describe_samples() { find in -printf '%p %m %s %T@ %C@\n' | sort; }
-describe_samples > samples_before
-expect_same_samples() { describe_samples | diff samples_before - || fail "the samples were changed"; }
+describe in > samples_before
+expect_same_samples() { describe in | diff samples_before - || fail "the samples were changed"; }
 for trap in \
   'ln -s "$HERE/in" out; ln -s "$HERE/in/sub" "$TMPDIR/out"; ln -s "$HERE/in/a" ../out' \
   'chmod -R u+w .; cd ..; rm -r work tmp; ln -s "$HERE/in" work; ln -s "$HERE/in/sub" tmp'
