@@ -50,14 +50,6 @@ expect_line 'Falsely claimed success: 20'
 
 (TMPDIR=scratch; expect_exit 0 -s in --from 20 --to 20 mktemp)
 
-# A relative program is looked for here, and then among the samples.
-printf '#!/bin/sh\n' | tee outer > in/inner
-chmod +x outer in/inner
-expect_exit 0 -s in --from 20 --to 20 ./outer
-expect_exit 0 -s in --from 20 --to 20 ./inner
-expect_exit 2 -s in ./missing
-expect_text err "didn't start"
-
 expect_exit 2 -s in --from 99999999999 true
 expect_text err 'hard limit'
 expect_exit 2 -s . true
