@@ -1,5 +1,5 @@
 import random
-import ./helpers { printing, with_files }
+import ./helpers { Outlet, printing, with_files }
 import ./trials { Attempt, Trial }
 
 fn learned_from(healthy: [Output]) -> Baseline {
@@ -11,6 +11,13 @@ fn learned_from(healthy: [Output]) -> Baseline {
 fn accepts(healthy: [Str], found: Str) -> Bool {
   learned_from(healthy.map(text => printing(text))).unexplained(printing(found)).is_empty()
 }
+
+test "no healthy run looks damaged" (first: Output, others: List<Output>) {
+  baseline = learned_from([first] + others)
+  for output in [first] + others { expect baseline.unexplained(output).is_empty() }
+}
+
+// --- Words and fields that vary ---
 
 test "a timestamp is excused, and the rest of its line isn't" {
   healthy = ["09:59:58 count=5\n", "09:59:59 count=5\n"]
@@ -32,47 +39,6 @@ test "a steady number isn't excused by a varying one that once had its value" {
   expect not accepts(["took 5 count 5\n", "took 6 count 5\n"], "took 5 count 4\n")
 }
 
-test "lines that change their order still all have to be there" {
-  healthy = ["a 1\nb 2\nc 3\n", "b 2\nc 3\na 1\n"]
-  expect accepts(healthy, "c 3\nb 2\na 1\n")
-  expect not accepts(healthy, "c 3\na 1\n")
-  expect not accepts(healthy, "c 3\nc 3\na 1\n")
-  expect not accepts(healthy, "c 2\nb 3\na 1\n")
-}
-
-test "a result is checked after any amount of progress" {
-  healthy = ["tick\ntick\nat 10 sum 7\n", "tick\nat 11 sum 7\n"]
-  expect accepts(healthy, "tick\ntick\ntick\nat 12 sum 7\n")
-  expect not accepts(healthy, "tick\ntick\ntick\nat 12 sum 0\n")
-  expect not accepts(healthy, "tick\ntick\n")
-}
-
-test "output that's never the same still can't vanish" {
-  healthy = ["one two three four five six", "a b c d e"]
-  expect accepts(healthy, "p q r s t u v")
-  expect not accepts(healthy, "p")
-  expect not accepts(healthy, "")
-}
-
-test "a binary file is checked around a varying header" {
-  healthy = ["\0BIN1111payload", "\0BIN1112payload"]
-  expect accepts(healthy, "\0BIN2222payload")
-  expect not accepts(healthy, "\0BIN2222pay\0oad")
-  expect not accepts(healthy, "\0BIN2222payloa")
-}
-
-test "a file is checked even if its name and its folder's vary" {
-  baseline = learned_from([with_files([("t.Ab/1.out", "ok")]), with_files([("t.Cd/2.out", "ok")])])
-  expect baseline.unexplained(with_files([("t.Ef/3.out", "ok")])).is_empty()
-  expect not baseline.unexplained(with_files([("t.Ef/3.out", "o")])).is_empty()
-  expect not baseline.unexplained(with_files([])).is_empty()
-}
-
-test "no healthy run looks damaged" (first: Output, others: List<Output>) {
-  baseline = learned_from([first] + others)
-  for output in [first] + others { expect baseline.unexplained(output).is_empty() }
-}
-
 // A field of a report, with its value in two healthy runs and then in the run that's judged.
 data Field { values: [Digit; 3], ends_line: Bool }
 type Digit = Int where 0 <= it <= 2
@@ -88,97 +54,58 @@ test "a change to a steady field is seen, whatever varies around it" (fields: Li
   expect not (is_damaged and is_accepted)
 }
 
-// With so few lines, made of the same words, some counts are often steady while the rest vary.
-table Line | text: Str | quoted: Str {
-  short    | "a"       | `"a"`
-  long     | "a a"     | `"a a"`
-  blank    | ""        | "a line break"
+test "a binary file is checked around a varying header" {
+  healthy = ["\0BIN1111payload", "\0BIN1112payload"]
+  expect accepts(healthy, "\0BIN2222payload")
+  expect not accepts(healthy, "\0BIN2222pay\0oad")
+  expect not accepts(healthy, "\0BIN2222payloa")
 }
 
-data Page { lines: List<Line>, lacks_last_break: Bool }
+// --- Output that shrinks ---
 
-fn Page.count(self, line: Line) -> Int { @lines.count(other => other == line) }
-
-fn Page.output(self, is_file: Bool) -> Output {
-  var text = @lines.map(line => "{line.text}\n").join("")
-  if @lacks_last_break and @lines.last() != :blank { _ = text.pop() }
-  if is_file { with_files([("rows", text)]) } else { printing(text) }
+test "output that's never the same still can't vanish" {
+  healthy = ["one two three four five six", "a b c d e"]
+  expect accepts(healthy, "p q r s t u v")
+  expect not accepts(healthy, "p")
+  expect not accepts(healthy, "")
 }
 
-// The lines that every healthy page has equally often, and `found` has more often.
-fn repeated_lines(healthy: [Page], found: Page) -> List<Line> {
-  Set.of(healthy[0].lines).keys().filter(line => {
-    steady = healthy[0].count(line)
-    healthy.all(page => page.count(line) == steady) and found.count(line) > steady
-  })
-}
+type Width = Int where 1 <= it <= 40
 
-fn trial_of(healthy: [Page], found: Page, is_file: Bool) -> Trial {
-  baseline = learned_from(healthy.map(page => page.output(is_file)))
-  attempt = Attempt { ending: :exited(0), differences: baseline.unexplained(found.output(is_file)) }
-  Trial { limit: 5, attempts: [attempt], erratic: baseline.erratic() }
-}
-
-test "one run that repeats a steady line is damaged, whatever else varies" (
-  healthy: [Page; 3],
-  found: Page,
-  is_file: Bool,
+// Each run's word has a letter of its own, so nothing but its size can show damage.
+test "one varying word is damaged just when it's under half its first size, as no healthy one was" (
+  first: Width,
+  second: Width,
+  judged: Width,
+  outlet: Outlet,
 ) {
-  if not repeated_lines(healthy, found).is_empty() {
-    expect trial_of(healthy, found, is_file).finding(:false_success) is not none
+  texts = ["a".repeat(first), "b".repeat(second), "c".repeat(judged)]
+  all = texts.map(text => outlet.holding(text))
+  damage = learned_from(all[..2]).unexplained(all[2])
+  if 2 * judged < first and 2 * second >= first {
+    expect damage.map(one => copy one.detail)
+      == ["has {judged.with_noun("byte", "bytes")} instead of {first}"]
+  } else {
+    expect damage.is_empty()
   }
 }
 
-test "just the steady lines are named as repeated, in order" (
-  healthy: [Page; 3],
-  found: Page,
-  is_file: Bool,
-) {
-  damage = trial_of(healthy, found, is_file).attempts[0].differences
-  named = damage.filter_map(one => one.detail.strip_prefix("has more of "))
-  expect named == repeated_lines(healthy, found).map(line => line.quoted)
+// --- Lines that are lost or repeated ---
+
+test "a result is checked after any amount of progress" {
+  healthy = ["tick\ntick\nat 10 sum 7\n", "tick\nat 11 sum 7\n"]
+  expect accepts(healthy, "tick\ntick\ntick\nat 12 sum 7\n")
+  expect not accepts(healthy, "tick\ntick\ntick\nat 12 sum 0\n")
+  expect not accepts(healthy, "tick\ntick\n")
 }
 
-test "three runs that lose a line are damaged, whatever else varies" (
-  healthy: [Page; 3],
-  found: Page,
-  is_file: Bool,
-) {
-  is_lost = Line.all.any(line => {
-    first = healthy[0].count(line)
-    healthy.all(page => page.count(line) >= first) and found.count(line) < first
-  })
-
-  if is_lost {
-    var trial = trial_of(healthy, found, is_file)
-    trial.attempts = List.filled(3, trial.attempts[0])
-    expect trial.finding(:false_success)?.times == 3
-  }
-}
-
-test "a line is missed even if a healthy run had it last, with no break" {
-  expect not accepts(["a\n", "a"], "a a\n")
-  healthy = ["pass a\npass b", "pass b\npass a", "retry a\npass a\nlast pass\npass b"]
-  expect not accepts(healthy, "pass b\nretry a\nlast pass")
-}
-
-test "and so is the last break itself, wherever lines come and go" {
-  expect not accepts(["tick\nend\n", "tick\ntick\nend\n"], "tick\ntick\nend")
-  expect not accepts(["tick\nend", "tick\ntick\nend"], "tick\ntick\nend\n")
-}
-
-test "a last line is the same line with or without its break" {
-  expect not accepts(["a\nb", "cold\na\nb"], "a\nb\nb")
-  expect not accepts(["a\nb\n", "cold\na\nb\n"], "a\nb\na")
+test "a line that every healthy run printed still can't vanish" {
+  expect not accepts(["tick\nend\n", "tick\ntick\nend\n"], "end\n")
 }
 
 test "a line whose count has only risen, or only fallen, may appear any more often" {
   expect accepts(["tick\nend\n", "tick\ntick\nend\n"], "tick\ntick\ntick\nend\n")
   expect accepts(["tick\ntick\nend\n", "tick\nend\n"], "tick\ntick\ntick\nend\n")
-}
-
-test "a line that every healthy run printed still can't vanish" {
-  expect not accepts(["tick\nend\n", "tick\ntick\nend\n"], "end\n")
 }
 
 test "lines are counted in any standard output, but not in a binary file" {
@@ -196,15 +123,176 @@ test "a repeated line comes after all else that's wrong with its file" {
     == ["f has mode 600 instead of 644", `f has more of "a"`]
 }
 
+// With so few lines, made of the same words, some counts are often steady while the rest vary.
+table Line | text: Str | quoted: Str {
+  short    | "a"       | `"a"`
+  long     | "a a"     | `"a a"`
+  blank    | ""        | "a line break"
+}
+
+data Page { lines: List<Line>, lacks_last_break: Bool }
+
+fn Page.count(self, line: Line) -> Int { @lines.count(other => other == line) }
+
+fn Page.text(self) -> Text {
+  var text = @lines.map(line => "{line.text}\n").join("")
+  if @lacks_last_break and @lines.last() != :blank { _ = text.pop() }
+  text
+}
+
+// The lines that every healthy page has equally often, and `found` has more often.
+fn repeated_lines(healthy: [Page], found: Page) -> List<Line> {
+  Set.of(healthy[0].lines).keys().filter(line => {
+    steady = healthy[0].count(line)
+    healthy.all(page => page.count(line) == steady) and found.count(line) > steady
+  })
+}
+
+fn trial_of(healthy: [Page], found: Page, outlet: Outlet) -> Trial {
+  baseline = learned_from(healthy.map(page => outlet.holding(page.text())))
+  differences = baseline.unexplained(outlet.holding(found.text()))
+  attempt = Attempt { ending: :exited(0), differences }
+  Trial { limit: 5, attempts: [attempt], erratic: baseline.erratic() }
+}
+
+test "one run that repeats a steady line is damaged, whatever else varies" (
+  healthy: [Page; 3],
+  found: Page,
+  outlet: Outlet,
+) {
+  if not repeated_lines(healthy, found).is_empty() {
+    expect trial_of(healthy, found, outlet).finding(:false_success) is not none
+  }
+}
+
+test "just the steady lines are named as repeated, in order" (
+  healthy: [Page; 3],
+  found: Page,
+  outlet: Outlet,
+) {
+  damage = trial_of(healthy, found, outlet).attempts[0].differences
+  named = damage.filter_map(one => one.detail.strip_prefix("has more of "))
+  expect named == repeated_lines(healthy, found).map(line => line.quoted)
+}
+
+test "three runs that lose a line are damaged, whatever else varies" (
+  healthy: [Page; 3],
+  found: Page,
+  outlet: Outlet,
+) {
+  is_lost = Line.all.any(line => {
+    first = healthy[0].count(line)
+    healthy.all(page => page.count(line) >= first) and found.count(line) < first
+  })
+
+  if is_lost {
+    var trial = trial_of(healthy, found, outlet)
+    trial.attempts = List.filled(3, trial.attempts[0])
+    expect trial.finding(:false_success)?.times == 3
+  }
+}
+
+// --- The last line break ---
+
+test "a lost line is noticed even if a healthy run had it last, with no break" {
+  expect not accepts(["a\n", "a"], "a a\n")
+  healthy = ["pass a\npass b", "pass b\npass a", "retry a\npass a\nlast pass\npass b"]
+  expect not accepts(healthy, "pass b\nretry a\nlast pass")
+}
+
+test "and so is the last break itself, wherever lines come and go" {
+  expect not accepts(["tick\nend\n", "tick\ntick\nend\n"], "tick\ntick\nend")
+  expect not accepts(["tick\nend", "tick\ntick\nend"], "tick\ntick\nend\n")
+}
+
+test "a last line is the same line with or without its break" {
+  expect not accepts(["a\nb", "cold\na\nb"], "a\nb\nb")
+  expect not accepts(["a\nb\n", "cold\na\nb\n"], "a\nb\na")
+}
+
+// --- The order of lines ---
+
+test "lines that change their order still all have to be there" {
+  healthy = ["a 1\nb 2\nc 3\n", "b 2\nc 3\na 1\n"]
+  expect accepts(healthy, "c 3\nb 2\na 1\n")
+  expect not accepts(healthy, "c 3\na 1\n")
+  expect not accepts(healthy, "c 3\nc 3\na 1\n")
+  expect not accepts(healthy, "c 2\nb 3\na 1\n")
+}
+
+test "rows have to keep their order after any amount of progress" {
+  expect not accepts(["tick\na\nb\n", "tick\ntick\na\nb\n"], "tick\ntick\nb\na\n")
+}
+
+test "a line that moves only excuses the order of those that it has passed" {
+  healthy = ["tick\na\nb\nc\nd\n", "a\nb\ntick\nc\nd\n", "cold\ntick\na\nb\nc\nd\n"]
+  expect accepts(healthy, "b\na\ntick\nc\nd\n")
+  expect not accepts(healthy, "cold\na\nb\ntick\nd\nc\n")
+}
+
+// A row of a report, its rank in the run that's judged, and how many lines of progress precede it
+// in two healthy runs and then in that one.
+data Row { rank: Digit, ticks: [Digit; 3] }
+
+fn rows_text(rows: [Row], order: [Int], run: Int) -> Text {
+  List
+    .filled_by(rows.size, at => "{"tick\n".repeat(rows[at].ticks[run])}row {order[at]}\n")
+    .join("")
+}
+
+// Whether each healthy run has one tick, on different sides of this row. Its order then varies.
+fn is_passed_by_tick(rows: [Row], at: Int) -> Bool {
+  before = rows[..at + 1]
+  rows.sum(row => Int(row.ticks[0])) == 1
+    and rows.sum(row => Int(row.ticks[1])) == 1
+    and before.sum(row => Int(row.ticks[0])) != before.sum(row => Int(row.ticks[1]))
+}
+
+test "any change to the order of steady rows is seen, whatever comes between them" (
+  rows: List<Row>,
+  outlet: Outlet,
+) {
+  steady = List.filled_by(rows.size, at => at)
+  judged = steady.sorted_by(at => rows[at].rank)
+  all = List.filled_by(3, run => {
+    outlet.holding(rows_text(rows, if run == 2 { judged } else { steady }, run))
+  })
+
+  places = steady.map(row => judged.find(row) else panic("every row is there"))
+  is_damaged = steady.any(row => {
+    has_moved = steady.any(other => (other < row) != (places[other] < places[row]))
+    has_moved and not is_passed_by_tick(rows, row)
+  })
+
+  if is_damaged {
+    expect not learned_from(all[..2]).unexplained(all[2]).is_empty()
+  }
+}
+
+// --- Paths that vary ---
+
+test "a file is checked even if its name and its folder's vary" {
+  baseline = learned_from([with_files([("t.Ab/1.out", "ok")]), with_files([("t.Cd/2.out", "ok")])])
+  expect baseline.unexplained(with_files([("t.Ef/3.out", "ok")])).is_empty()
+  expect not baseline.unexplained(with_files([("t.Ef/3.out", "o")])).is_empty()
+  expect not baseline.unexplained(with_files([])).is_empty()
+}
+
 test "a file with a process ID in its name still has to get its last name" {
   baseline = learned_from([with_files([("out-1.csv", "ok")]), with_files([("out-2.csv", "ok")])])
   expect not baseline.unexplained(with_files([("out-3.tmp", "ok")])).is_empty()
   expect not baseline.unexplained(with_files([("out-3.csv.csv", "ok")])).is_empty()
 }
 
-test "a file that's sometimes there doesn't excuse another that's left over" {
-  baseline = learned_from([with_files([]), with_files([("cache", "")])])
-  expect not baseline.unexplained(with_files([("part.tmp", "")])).is_empty()
+test "steady results are checked, even if workers share them out at random" {
+  healthy = [
+    with_files([("x/ann", "one"), ("x/bo", "two")]),
+    with_files([("y/ann", "two"), ("y/bo", "one")]),
+  ]
+
+  baseline = learned_from(healthy)
+  expect baseline.unexplained(with_files([("z/ann", "two"), ("z/bo", "one")])).is_empty()
+  expect not baseline.unexplained(with_files([("z/ann", "two"), ("z/bo", "two")])).is_empty()
 }
 
 // A part of a path, as in "logs/out-17.csv".
@@ -226,62 +314,17 @@ test "a name is accepted just when it differs in no part but those that vary" (
   expect baseline.unexplained(folder_with([path_of(made, 3)])).is_empty() == not is_wrong
 }
 
-test "a leftover is accepted just when a healthy run left one like it" (
-  optional: List<[Part; 4]>,
-  left: [Part; 4],
+type Separators = Int where 0 <= it <= 5
+
+test "once a random name has had another number of separators, it may have any number" (
+  counts: [Separators; 3],
 ) {
-  baseline = learned_from([with_files([]), folder_with(optional.map(parts => path_of(parts, 1)))])
-  expect baseline.unexplained(folder_with([path_of(left, 2)])).is_empty() == optional.has(left)
-}
-
-test "rows have to keep their order after any amount of progress" {
-  expect not accepts(["tick\na\nb\n", "tick\ntick\na\nb\n"], "tick\ntick\nb\na\n")
-}
-
-// A row of a report, its rank in the run that's judged, and how many lines of progress precede it
-// in two healthy runs and then in that one.
-data Row { rank: Digit, ticks: [Digit; 3] }
-
-fn rows_text(rows: [Row], order: [Int], run: Int) -> Text {
-  List
-    .filled_by(rows.size, at => "{"tick\n".repeat(rows[at].ticks[run])}row {order[at]}\n")
-    .join("")
-}
-
-test "any change to the order of steady rows is seen, whatever comes between them" (
-  rows: List<Row>,
-  is_file: Bool,
-) {
-  steady = List.filled_by(rows.size, at => at)
-  judged = steady.sorted_by(at => rows[at].rank)
   all = List.filled_by(3, run => {
-    text = rows_text(rows, if run == 2 { judged } else { steady }, run)
-    if is_file { with_files([("rows", text)]) } else { printing(text) }
+    path: Text = "out-{"x{run}_".repeat(counts[run])}x{run}.json"
+    folder_with([path])
   })
 
-  places = steady.map(row => judged.find(row) else panic("every row is there"))
-  is_damaged = steady.any(row => {
-    has_moved = steady.any(other => (other < row) != (places[other] < places[row]))
-    has_moved and not is_passed_by_tick(rows, row)
-  })
-
-  if is_damaged {
-    expect not learned_from(all[..2]).unexplained(all[2]).is_empty()
-  }
-}
-
-// Whether each healthy run has one tick, on different sides of this row. Its order then varies.
-fn is_passed_by_tick(rows: [Row], at: Int) -> Bool {
-  before = rows[..at + 1]
-  rows.sum(row => Int(row.ticks[0])) == 1
-    and rows.sum(row => Int(row.ticks[1])) == 1
-    and before.sum(row => Int(row.ticks[0])) != before.sum(row => Int(row.ticks[1]))
-}
-
-test "a line that moves only excuses the order of those that it has passed" {
-  healthy = ["tick\na\nb\nc\nd\n", "a\nb\ntick\nc\nd\n", "cold\ntick\na\nb\nc\nd\n"]
-  expect accepts(healthy, "b\na\ntick\nc\nd\n")
-  expect not accepts(healthy, "cold\na\nb\ntick\nd\nc\n")
+  if counts[0] != counts[1] { expect learned_from(all[..2]).unexplained(all[2]).is_empty() }
 }
 
 // Ways to name three results, whose paths have a steady label and something that varies.
@@ -349,7 +392,7 @@ fn Job.run(self, seed: u64, fates: [Fate; 3]) -> (List<Text>, Output) {
 }
 
 // The run that's judged has the names of the last healthy one, so that all else in it is excused.
-test "a result whose path varies is compared with its own kind, and missed if there's none" (
+test "a result whose path varies is compared with its own kind, and missing if there's none" (
   job: Job,
   seed: u32,
   fates: [Fate; 3],
@@ -374,46 +417,17 @@ test "a result whose path varies is compared with its own kind, and missed if th
   }
 }
 
-test "steady results are checked, even if workers share them out at random" {
-  healthy = [
-    with_files([("x/ann", "one"), ("x/bo", "two")]),
-    with_files([("y/ann", "two"), ("y/bo", "one")]),
-  ]
+// --- Files that are left over ---
 
-  baseline = learned_from(healthy)
-  expect baseline.unexplained(with_files([("z/ann", "two"), ("z/bo", "one")])).is_empty()
-  expect not baseline.unexplained(with_files([("z/ann", "two"), ("z/bo", "two")])).is_empty()
+test "a file that's sometimes there doesn't excuse another that's left over" {
+  baseline = learned_from([with_files([]), with_files([("cache", "")])])
+  expect not baseline.unexplained(with_files([("part.tmp", "")])).is_empty()
 }
 
-type Width = Int where 1 <= it <= 40
-
-// Each run's word has a letter of its own, so nothing but its size can show damage.
-test "one varying word is damaged just when it's under half its first size, as no healthy one was" (
-  first: Width,
-  second: Width,
-  judged: Width,
-  is_file: Bool,
+test "a leftover is accepted just when a healthy run left one like it" (
+  optional: List<[Part; 4]>,
+  left: [Part; 4],
 ) {
-  texts = ["a".repeat(first), "b".repeat(second), "c".repeat(judged)]
-  all = texts.map(text => if is_file { with_files([("out", text[..])]) } else { printing(text) })
-  damage = learned_from(all[..2]).unexplained(all[2])
-  if 2 * judged < first and 2 * second >= first {
-    expect damage.map(one => copy one.detail)
-      == ["has {judged.with_noun("byte", "bytes")} instead of {first}"]
-  } else {
-    expect damage.is_empty()
-  }
-}
-
-type Separators = Int where 0 <= it <= 5
-
-test "once a random name has had another number of separators, it may have any number" (
-  counts: [Separators; 3],
-) {
-  all = List.filled_by(3, run => {
-    path: Text = "out-{"x{run}_".repeat(counts[run])}x{run}.json"
-    folder_with([path])
-  })
-
-  if counts[0] != counts[1] { expect learned_from(all[..2]).unexplained(all[2]).is_empty() }
+  baseline = learned_from([with_files([]), folder_with(optional.map(parts => path_of(parts, 1)))])
+  expect baseline.unexplained(folder_with([path_of(left, 2)])).is_empty() == optional.has(left)
 }

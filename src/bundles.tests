@@ -1,6 +1,6 @@
-import ./helpers { printing }
+import ./helpers { numbered_rows, printing }
 
-fn rows(count: Int) -> Text { List.filled_by(count, row => "{row}\n").join("") }
+fn rows(count: Int) -> Text { numbered_rows("", count).join("") }
 
 test "a bundle gives back just what went in, whatever else the store has" (
   lists: List<List<Difference>>,

@@ -30,12 +30,12 @@ test "standard error may gain text, but not lose it" {
   expect sentences(expected, Output { stderr: "2 passed\n".bytes })[0] == `standard error lacks "3"`
 }
 
-test "renamed files are matched by contents first" {
+test "renamed files whose names share no part are matched by contents" {
   expect sentences(with_files([("a", "1"), ("b", "2")]), with_files([("c", "2"), ("d", "1")]))
     == ["a is missing, and d is there instead", "b is missing, and c is there instead"]
 }
 
-test "and then by extension" {
+test "a shared extension matches them, even if their contents differ" {
   found = sentences(with_files([("1.csv", "x"), ("2.log", "y")]), with_files([("3.log", "")]))
   expect found[..3]
     == ["1.csv is missing", "2.log is missing, and 3.log is there instead", "2.log is empty"]
