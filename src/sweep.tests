@@ -1,5 +1,5 @@
 import random
-import ./helpers { printing, with_files }
+import ./helpers { numbered_rows, printing, with_files }
 import ./outputs { Entry, Output }
 import ./runs { Outcome }
 
@@ -12,6 +12,8 @@ fn Request.is_below(self, needed: Int) -> Bool { @limit is some(limit) and limit
 fn Sweep.limits(self, outcome: Outcome) -> List<Int> {
   @trials.filter_map(trial => trial.finding(outcome)?.limit)
 }
+
+// --- Which runs are made ---
 
 test "healthy runs come first, then each limit, with a healthy run after each flaw" {
   var asked = List<Int?>()
@@ -42,6 +44,113 @@ test "the search stops at its ceiling" {
 
   expect sweep.trials[0].limit == ceiling
 }
+
+test "a healthy run that fails ends the sweep" {
+  var is_broken = false
+  expect perform(plan, request => {
+    is_broken = is_broken or request.limit == 5
+    Run { ending: if is_broken { :killed(6) } else { :exited(0) } }
+  }) fails Unhealthy { number: 4, after_limit: some(5), .. }
+}
+
+test "a limit is reopened if a later healthy run excuses some of its flaws" {
+  var tries = 0, has_reached_bottom = false
+  sweep = perform(Plan { ..plan, top: :given(4) }, request => {
+    if request.limit == 3 {
+      has_reached_bottom = true
+      return Run { ending: :killed(11) }
+    }
+
+    if request.limit == 4 { tries += 1 }
+    is_cold = if request.limit == 4 { tries <= 2 } else { has_reached_bottom }
+    is_lost = request.limit == 4 and tries > 2
+    prints("{if is_lost { "" } else { "row\n" }}{if is_cold { "cold\n" } else { "" }}")
+  })
+
+  expect sweep.trials[0].finding(:false_success) is some(found)
+    and found.times == 3
+    and found.out_of == 5
+}
+
+// --- Timeouts ---
+
+test "the timeout follows the slowest healthy run, unless it's given" {
+  expect perform(plan, _ => Run { elapsed: 1ms }).timeout() == 5s
+  expect perform(plan, _ => Run { elapsed: 2s }).timeout() == 20s
+  expect perform(Plan { ..plan, timeout: 3s }, _ => Run { elapsed: 2s }).timeout() == 3s
+}
+
+fn timeouts_with_linger(linger: Duration, elapsed: Duration) -> (Duration, Duration) {
+  var healthy = 0s, limited = 0s
+  _ = perform(Plan { ..plan, linger }, request => {
+    if request.limit is none { healthy = request.timeout } else { limited = request.timeout }
+    Run { elapsed }
+  })
+
+  (healthy, limited)
+}
+
+test timeouts_with_linger {
+  2500ms, 1ms => (5m, 5s)
+  2600ms, 1ms => (5m, 5200ms)
+  4s, 1ms     => (5m, 8s)
+  4s, 2s      => (5m, 20s)
+  10m, 1ms    => (20m, 20m)
+}
+
+// --- Background work ---
+
+test "killed work in any healthy run ends the sweep, if no time was chosen for it" {
+  struck = each(1, 3, 4, 20)
+  var count = 0
+  expect perform(plan, request => {
+    if request.limit is not none { return prints("damaged") }
+    count += 1
+    Run { work_killed_after: if count == struck { request.linger } else { none } }
+  }) fails UnfinishedWork { .. }
+
+  expect count == struck
+}
+
+test "killed work is confirmed as a missing file is" (strikes: List<Bool>, has_counter: Bool) {
+  sweeps = [true, false].map(kills_work => {
+    var count = 0, limited = 0
+    perform(plan, request => {
+      count += 1
+      var made = Run { output: with_files([("out", "done")]) }
+      if has_counter { made.output.stdout.extend("{count}") }
+      if request.limit is none { return made }
+      limited += 1
+      if strikes.get(limited - 1) != true { return made }
+      if kills_work { made.work_killed_after = request.linger } else { made.output.entries = Map() }
+      made
+    })
+  })
+
+  found = sweeps.map(
+    sweep => sweep.findings().map(one => (one.limit, one.outcome, one.times, one.out_of))
+  )
+
+  expect found[0] == found[1]
+  expect sweeps[0].healthy_runs == sweeps[1].healthy_runs
+}
+
+test "a late healthy run that leaves work running clears every limit of that, and of nothing else" {
+  struck = each(4..=20)
+  var count = 0
+  sweep = perform(Plan { ..plan, linger: 100ms }, request => {
+    if request.limit is none { count += 1 }
+    var made = prints(if request.limit == 5 { "" } else { "done\n" })
+    if request.limit is not none or count == struck { made.work_killed_after = request.linger }
+    made
+  })
+
+  expect sweep.limits(:worked) == [6, 4, 3]
+  expect sweep.limits(:false_success) == [5]
+  expect sweep.findings().all(found => found.example.work_killed_after is none)
+}
+
+// --- Damage beside output that varies ---
 
 test "a date that changes at any point isn't blamed" {
   midnight = each(1..10)
@@ -116,7 +225,28 @@ test "random output hides no missing line, and isn't blamed" {
   expect sweep.limits(:false_success) == [3]
 }
 
-test "nor does it hide a repeated line" {
+test "files that are cut short are caught, though their folders have random names" {
+  var rng = random.new(each(1, 2, 3))
+  sweep = perform(plan, request => {
+    files = [100, 200, 300].map(count => {
+      rows = numbered_rows("", if request.limit == 3 { 100 } else { count })
+      ("job-{rng.below(1 << 24).hex(6)}/rows{count}.txt", "{rng.below(1 << 30)}\n{rows.join("")}")
+    })
+
+    Run { output: with_files(files.sorted().map(((path, text)) => (path[..], text[..]))) }
+  })
+
+  expect sweep.limits(:false_success) == [3]
+  damage = sweep.findings()[3].example.differences.map(one => one.sentence())
+  expect Set.of(damage.filter_map(sentence => sentence.cut('/').1)) == Set.of([
+    "rows200.txt has 101 lines instead of 201",
+    "rows300.txt has 101 lines instead of 301",
+  ])
+}
+
+// --- Repeated lines ---
+
+test "random output hides no repeated line" {
   noise = each(Noise.all)
   var rng = random.new(each(1, 2, 3, 4))
   sweep = perform(plan, request => {
@@ -158,7 +288,7 @@ test "a repeated line is excused once a later healthy run has more or fewer of i
 
 test "a counter that matches another steady line each time isn't blamed, and hides no repeat" {
   healthy_runs = each(2, 5)
-  rows = List.filled_by(300, row => "{row}\n").join("")
+  rows = numbered_rows("", 300).join("")
   var count = 0
   sweep = perform(Plan { ..plan, healthy_runs }, request => {
     count += 1
@@ -172,7 +302,7 @@ test "a counter that matches another steady line each time isn't blamed, and hid
 }
 
 test "a different line that's repeated in each limited run is confirmed" {
-  rows = List.filled_by(20, row => "row {row}\n")
+  rows = numbered_rows("row ", 20)
   var count = 0
   sweep = perform(plan, request => {
     count += 1
@@ -183,160 +313,7 @@ test "a different line that's repeated in each limited run is confirmed" {
   expect sweep.trials[3].finding(:false_success)?.times == 3
 }
 
-test "a healthy run that fails ends the sweep" {
-  var is_broken = false
-  expect perform(plan, request => {
-    is_broken = is_broken or request.limit == 5
-    Run { ending: if is_broken { :killed(6) } else { :exited(0) } }
-  }) fails Unhealthy { number: 4, after_limit: some(5), .. }
-}
-
-test "so does one whose background work is killed, however late, if no time was chosen for that" {
-  struck = each(1, 3, 4, 20)
-  var count = 0
-  expect perform(plan, request => {
-    if request.limit is not none { return prints("damaged") }
-    count += 1
-    Run { work_killed_after: if count == struck { request.linger } else { none } }
-  }) fails UnfinishedWork { .. }
-
-  expect count == struck
-}
-
-test "killed work is confirmed as a missing file is" (strikes: List<Bool>, has_counter: Bool) {
-  sweeps = [true, false].map(kills_work => {
-    var count = 0, limited = 0
-    perform(plan, request => {
-      count += 1
-      var made = Run { output: with_files([("out", "done")]) }
-      if has_counter { made.output.stdout.extend("{count}") }
-      if request.limit is none { return made }
-      limited += 1
-      if strikes.get(limited - 1) != true { return made }
-      if kills_work { made.work_killed_after = request.linger } else { made.output.entries = Map() }
-      made
-    })
-  })
-
-  found = sweeps.map(
-    sweep => sweep.findings().map(one => (one.limit, one.outcome, one.times, one.out_of))
-  )
-
-  expect found[0] == found[1]
-  expect sweeps[0].healthy_runs == sweeps[1].healthy_runs
-}
-
-test "a late healthy run that leaves work running clears every limit of that, and of nothing else" {
-  struck = each(4..=20)
-  var count = 0
-  sweep = perform(Plan { ..plan, linger: 100ms }, request => {
-    if request.limit is none { count += 1 }
-    var made = prints(if request.limit == 5 { "" } else { "done\n" })
-    if request.limit is not none or count == struck { made.work_killed_after = request.linger }
-    made
-  })
-
-  expect sweep.limits(:worked) == [6, 4, 3]
-  expect sweep.limits(:false_success) == [5]
-  expect sweep.findings().all(found => found.example.work_killed_after is none)
-}
-
-test "the timeout follows the slowest healthy run, unless it's given" {
-  expect perform(plan, _ => Run { elapsed: 1ms }).timeout() == 5s
-  expect perform(plan, _ => Run { elapsed: 2s }).timeout() == 20s
-  expect perform(Plan { ..plan, timeout: 3s }, _ => Run { elapsed: 2s }).timeout() == 3s
-}
-
-fn timeouts_with_linger(linger: Duration, elapsed: Duration) -> (Duration, Duration) {
-  var healthy = 0s, limited = 0s
-  _ = perform(Plan { ..plan, linger }, request => {
-    if request.limit is none { healthy = request.timeout } else { limited = request.timeout }
-    Run { elapsed }
-  })
-
-  (healthy, limited)
-}
-
-test timeouts_with_linger {
-  2500ms, 1ms => (5m, 5s)
-  2600ms, 1ms => (5m, 5200ms)
-  4s, 1ms     => (5m, 8s)
-  4s, 2s      => (5m, 20s)
-  10m, 1ms    => (20m, 20m)
-}
-
-test "a new date on every line doesn't crowd out damage in the last" {
-  var day = 1
-  sweep = perform(Plan { ..plan, top: :given(3) }, request => {
-    is_damaged = request.limit == 3 and day == 1
-    if is_damaged { day = 2 }
-    prints(
-      List.filled_by(300, line => "{day}/{line}\n").join("")
-        + if is_damaged { "bad" } else { "good" }
-    )
-  })
-
-  expect sweep.limits(:false_success) == [3]
-}
-
-test "nor do many lines that a later healthy run explains" {
-  rows = List.filled_by(300, row => "row {row}\n").join("")
-  var count = 0
-  sweep = perform(Plan { ..plan, top: :given(3) }, request => {
-    count += 1
-    is_limited = request.limit == 3
-    retried = rows.repeat(if is_limited or count == 30 { 2 } else { 1 })
-    prints("cold\n".repeat(count % 2) + retried + "total\n".repeat(if is_limited { 2 } else { 1 }))
-  })
-
-  expect sweep.limits(:false_success) == [3]
-}
-
-type Slip = lost | repeated | reworded
-
-fn Slip.applied_to(self, line: Str) -> Text {
-  match self {
-    :lost => ""
-    :repeated => line.repeat(2)
-    :reworded => line.upper_ascii()
-  }
-}
-
-test "steady damage is confirmed, however many like differences are excused, and whenever" {
-  slip = each(Slip.all)
-  rows = List.filled_by(each(1, 199, 200, 450), row => "row{row}\n")
-  rare_run = each(5, 9, 15, 40)
-  var count = 0
-  sweep = perform(Plan { ..plan, top: :given(3) }, request => {
-    count += 1
-    is_limited = request.limit == 3
-    is_rare = is_limited or count == rare_run
-    body = rows.map(row => if is_rare { slip.applied_to(row) } else { copy row }).join("")
-    total: Text = if is_limited { slip.applied_to("total\n") } else { "total\n" }
-    prints("{body}{total}{"cold\n".repeat(count % 2)}")
-  })
-
-  expect sweep.trials[0].finding(:false_success)?.is_unconfirmed() == false
-}
-
-test "a limit is reopened if a later healthy run excuses some of its flaws" {
-  var tries = 0, has_reached_bottom = false
-  sweep = perform(Plan { ..plan, top: :given(4) }, request => {
-    if request.limit == 3 {
-      has_reached_bottom = true
-      return Run { ending: :killed(11) }
-    }
-
-    if request.limit == 4 { tries += 1 }
-    is_cold = if request.limit == 4 { tries <= 2 } else { has_reached_bottom }
-    is_lost = request.limit == 4 and tries > 2
-    prints("{if is_lost { "" } else { "row\n" }}{if is_cold { "cold\n" } else { "" }}")
-  })
-
-  expect sweep.trials[0].finding(:false_success) is some(found)
-    and found.times == 3
-    and found.out_of == 5
-}
+// --- Variation that is in another place in each run ---
 
 test "a timing that varies in every run, but in another record each time, isn't blamed" {
   var rng = random.new(1)
@@ -398,6 +375,79 @@ test "damage that moves is still confirmed, beside a clock and a log that never 
   expect sweep.trials[3].finding(:false_success)?.is_unconfirmed() == false
 }
 
+// --- Damage behind many other differences ---
+
+test "a new date on every line doesn't crowd out damage in the last" {
+  var day = 1
+  sweep = perform(Plan { ..plan, top: :given(3) }, request => {
+    is_damaged = request.limit == 3 and day == 1
+    if is_damaged { day = 2 }
+    prints(numbered_rows("{day}/", 300).join("") + if is_damaged { "bad" } else { "good" })
+  })
+
+  expect sweep.limits(:false_success) == [3]
+}
+
+test "nor do many lines that a later healthy run explains" {
+  rows = numbered_rows("row ", 300).join("")
+  var count = 0
+  sweep = perform(Plan { ..plan, top: :given(3) }, request => {
+    count += 1
+    is_limited = request.limit == 3
+    retried = rows.repeat(if is_limited or count == 30 { 2 } else { 1 })
+    prints("cold\n".repeat(count % 2) + retried + "total\n".repeat(if is_limited { 2 } else { 1 }))
+  })
+
+  expect sweep.limits(:false_success) == [3]
+}
+
+test "one run's damage is still found behind what a healthy run excuses at a later limit" {
+  rows = numbered_rows("row", 150)
+  var tries = 0, has_moved_on = false
+  sweep = perform(Plan { ..plan, top: :given(4) }, request => {
+    if request.limit == 3 {
+      has_moved_on = true
+      return Run { ending: :killed(11) }
+    }
+
+    if request.limit == 4 { tries += 1 }
+    is_brief = has_moved_on or (request.limit == 4 and tries <= 3)
+    body = if is_brief { rows[100..] } else { rows[..] }
+    prints(body.join("") + if request.limit == 4 and tries == 2 { "other\n" } else { "total\n" })
+  })
+
+  expect sweep.trials[0].finding(:false_success) is some(found)
+    and found.example_index == 1
+    and found.example.differences[0].detail == `lacks "total"`
+}
+
+type Slip = lost | repeated | reworded
+
+fn Slip.applied_to(self, line: Str) -> Text {
+  match self {
+    :lost => ""
+    :repeated => line.repeat(2)
+    :reworded => line.upper_ascii()
+  }
+}
+
+test "steady damage is confirmed, however many like differences are excused, and whenever" {
+  slip = each(Slip.all)
+  rows = numbered_rows("row", each(1, 199, 200, 450))
+  rare_run = each(5, 9, 15, 40)
+  var count = 0
+  sweep = perform(Plan { ..plan, top: :given(3) }, request => {
+    count += 1
+    is_limited = request.limit == 3
+    is_rare = is_limited or count == rare_run
+    body = rows.map(row => if is_rare { slip.applied_to(row) } else { copy row }).join("")
+    total: Text = if is_limited { slip.applied_to("total\n") } else { "total\n" }
+    prints("{body}{total}{"cold\n".repeat(count % 2)}")
+  })
+
+  expect sweep.trials[0].finding(:false_success)?.is_unconfirmed() == false
+}
+
 // Each of `jobs` lines has a timing, and the last line has its numbers swapped if it's damaged.
 fn timings_then_totals(jobs: Int, odds: Int, is_damaged: Bool, edit rng: random.Rng) -> Run {
   lines = List.filled_by(jobs, _ => if rng.below(odds) == 0 { "1ms\n" } else { "0ms\n" })
@@ -435,43 +485,4 @@ test "steady damage is confirmed wherever it lies among chance differences of it
   expect found.example.differences.all(
     one => one.detail.contains("line {struck + 2}") or one.detail.contains("a b {struck}\"")
   )
-}
-
-test "one run's damage is still found behind what a healthy run excuses at a later limit" {
-  rows = List.filled_by(150, row => "row{row}\n")
-  var tries = 0, has_moved_on = false
-  sweep = perform(Plan { ..plan, top: :given(4) }, request => {
-    if request.limit == 3 {
-      has_moved_on = true
-      return Run { ending: :killed(11) }
-    }
-
-    if request.limit == 4 { tries += 1 }
-    is_brief = has_moved_on or (request.limit == 4 and tries <= 3)
-    body = if is_brief { rows[100..] } else { rows[..] }
-    prints(body.join("") + if request.limit == 4 and tries == 2 { "other\n" } else { "total\n" })
-  })
-
-  expect sweep.trials[0].finding(:false_success) is some(found)
-    and found.example_index == 1
-    and found.example.differences[0].detail == `lacks "total"`
-}
-
-test "files that are cut short are caught, though their folders have random names" {
-  var rng = random.new(each(1, 2, 3))
-  sweep = perform(plan, request => {
-    files = [100, 200, 300].map(count => {
-      rows = List.filled_by(if request.limit == 3 { 100 } else { count }, row => "{row}\n")
-      ("job-{rng.below(1 << 24).hex(6)}/rows{count}.txt", "{rng.below(1 << 30)}\n{rows.join("")}")
-    })
-
-    Run { output: with_files(files.sorted().map(((path, text)) => (path[..], text[..]))) }
-  })
-
-  expect sweep.limits(:false_success) == [3]
-  damage = sweep.findings()[3].example.differences.map(one => one.sentence())
-  expect Set.of(damage.filter_map(sentence => sentence.cut('/').1)) == Set.of([
-    "rows200.txt has 101 lines instead of 201",
-    "rows300.txt has 101 lines instead of 301",
-  ])
 }
