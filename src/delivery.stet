@@ -105,7 +105,9 @@ fn Receipt.add_run(edit self, store: io.Folder, source: Str, name: Str) {
   ) catch io.Error { reason: :cross_device, .. } {
     file_details.make_folder("{@folder}/{name}", 0o777, durable: false)
     @names.push(name)
-    _ = trees.duplicate(store, source, target.subfolder(name))  // A copy has nothing to leave out.
+
+    // A copy has nothing to leave out.
+    _ = trees.copy_after_run(store, source, target.subfolder(name))
     return
   }
 

@@ -15,6 +15,7 @@ import ./report
 import ./runs { Run }
 import ./shelf { Shelf }
 import ./sweep { Plan, Request, Sweep }
+import ./trees
 import ./workspace { Workspace }
 
 // Reruns a command with fewer and fewer file descriptors, and reports where it fails cleanly,
@@ -297,7 +298,7 @@ fn test_command(options: Options) -> u8 {
 fn test_and_report(options: Options) -> u8 {
   test_command(options) catch e {
     message: Text = match e {
-      workspace.Uncopyable(sample) => "the sample {sample.path} {sample.reason}"
+      trees.Uncopyable(sample) => "the sample {sample.path} {sample.reason}"
       inputs.Unusable(input) => "--input: {input.cause.unquoted()}"
       child.Aborted(reason) => reason.message
       io.Error(failure) => failure.unquoted()

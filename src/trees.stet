@@ -1,4 +1,5 @@
-// Reads, copies and removes what a run has left, whatever its modes are. No link is followed.
+// Copies the samples, and reads, copies and removes what a run has left, whatever its modes are. No
+// link is followed.
 import file_details
 import io
 import system
@@ -68,28 +69,76 @@ pub fn details_of(top: io.Folder, path: Str) -> Metadata {
   file_details.metadata_in(top, path) else fail top.error(path, :missing)
 }
 
-// Makes the empty folder `target` a copy of the folder `name`. Returns the paths that were left
-// out, which is "." if something else has taken that folder's place.
-pub fn duplicate(top: io.Folder, name: Str, target: io.Folder) -> List<Text> {
+// Folders are copied for two purposes. Both copies keep the modes and times of what's inside, which
+// programs such as make and tar depend on. This is all that they do differently:
+//
+//                               copy_samples            copy_after_run
+//   what can't be read          fails the copy          is unlocked meanwhile
+//   a run of zeros              is written              becomes a hole
+//   a link is judged            by its own text         along with the tree's other links
+//   a link that may lead out    is refused              is left out
+//   a pipe, socket or device    is refused              is left out
+//   the top folder              keeps its time          keeps its time and its mode
+
+// A sample that can't be copied. `reason` completes a sentence about it.
+pub data Uncopyable { path: Text, reason: Text }
+
+// Makes the empty folder `target` a copy of the samples in `source`.
+pub fn copy_samples(source: io.Folder, target: io.Folder) {
+  found = source.walk(enter: _ => true).map(one => (copy one.name, details_of(source, one.name)))
+  _ = copy_entries(found, target, (path, kind) => {
+    match kind {
+      :file => {
+        file = target.create_new(path, replacing: none)
+        source.open(path).read_with(chunk => file.add(chunk))
+      }
+      :link => copy_safe_link(source, target, path)
+      else => fail Uncopyable { path, reason: "isn't a file, a folder or a link" }
+    }
+
+    true
+  })
+
+  file_details.set_metadata(target, modified: file_details.metadata_of(source).modified)
+}
+
+// Makes the empty folder `target` a copy of the folder `name`, as a run left it. Returns the paths
+// that were left out, which is "." if something else has taken that folder's place.
+pub fn copy_after_run(top: io.Folder, name: Str, target: io.Folder) -> List<Text> {
   with_unlocked(top, name, found => {
     (_, own) = found.first() else return List<Text>()
     if own.kind is not :folder { return ["."] }
     below = found[1..].map(((path, details)) => (copy path[name.size + 1..], details))
-    skipped = copy_contents(top.subfolder(name), below, target)
+    source = top.subfolder(name)
+    layout = layout_of(source, below)
+    skipped = copy_entries(below, target, (path, kind) => {
+      match kind {
+        :file => copy_file(source.open(path), target.create_new(path, replacing: none, mode: 0o600))
+        :link if layout.stays_inside(path) => make_link(target, path, layout.link_targets[path])
+        else => return false
+      }
+
+      true
+    })
+
     file_details.set_metadata(target, mode: own.mode, modified: own.modified)
     skipped
   })
 }
 
-fn copy_contents(source: io.Folder, found: [(Text, Metadata)], target: io.Folder) -> List<Text> {
-  layout = layout_of(source, found)
+// Makes the folders among `found`, and passes each other entry to `copy_one`, which returns whether
+// it made a copy. Then all the copies get their modes and times. Returns the paths that have none.
+fn copy_entries<E>(
+  found: [(Text, Metadata)],
+  target: io.Folder,
+  copy_one: fn(Str, system.FileKind) -> Bool fails E | io.Error,
+) -> List<Text> {
   var skipped = Set<Text>()
   for (path, details) in found {
-    match details.kind {
-      :folder => target.make_folders(path, mode: 0o700, durable: false)
-      :file => copy_file(source.open(path), target.create_new(path, replacing: none, mode: 0o600))
-      :link if layout.stays_inside(path) => make_link(target, path, layout.link_targets[path])
-      :link | :pipe | :socket | :char_device | :block_device | :unknown => skipped.add(path)
+    if details.kind is :folder {
+      target.make_folders(path, mode: 0o700, durable: false)
+    } else if not copy_one(path, details.kind) {
+      skipped.add(path)
     }
   }
 
@@ -101,9 +150,17 @@ fn copy_contents(source: io.Folder, found: [(Text, Metadata)], target: io.Folder
   skipped.keys()
 }
 
-pub fn set_details(top: io.Folder, path: Str, details: Metadata) {
+fn set_details(top: io.Folder, path: Str, details: Metadata) {
   mode: Int? = if details.kind is :link { none } else { details.mode }
   file_details.set_metadata(top, path, mode, modified: details.modified)
+}
+
+// Through a link that leads out, one run could change what the next reads, or change the original.
+fn copy_safe_link(source: io.Folder, target: io.Folder, path: Str) {
+  leads_to = system.decode_file_name(file_details.link_target_in(source, path))
+  file_details.make_symlink_below(target, path, leads_to) catch io.Error { reason: :invalid, .. } {
+    fail Uncopyable { path, reason: "is a link that may lead out of the copy" }
+  }
 }
 
 fn layout_of(top: io.Folder, found: [(Text, Metadata)]) -> Layout {

@@ -4,7 +4,7 @@ with Fs, Disk, FileInfo, FileControl = FakeDisk.new()
 
 // Copies the folder "from" to "to".
 fn duplicated() -> List<Text> {
-  duplicate(io.Folder.open_to_edit("."), "from", io.Folder.open_or_create("to"))
+  copy_after_run(io.Folder.open_to_edit("."), "from", io.Folder.open_or_create("to"))
 }
 
 fn described(name: Str) -> List<(Text, Int, system.FileTime)> {

@@ -13,9 +13,6 @@ import ./trees
 // contents each run gets as its standard input.
 pub data Workspace { samples: Path, scratch: Path, input: Path? = none }
 
-// A sample that can't be copied. `reason` completes a sentence about it.
-pub data Uncopyable { path: Text, reason: Text }
-
 pub fn Workspace.work_folder(self) -> Path { "{@scratch}/work" }
 pub fn Workspace.temp_folder(self) -> Path { "{@scratch}/tmp" }
 pub fn Workspace.input_copy(self) -> Path { "{@scratch}/input" }
@@ -73,7 +70,7 @@ pub fn Workspace.refresh(self) {
   @clear()
   io.make_folders(@temp_folder(), durable: false)
   io.make_folders(@work_folder(), durable: false)
-  copy_tree(io.Folder.open_to_read(@samples), io.Folder.open_to_edit(@work_folder()))
+  trees.copy_samples(io.Folder.open_to_read(@samples), io.Folder.open_to_edit(@work_folder()))
   if @input is some(file) { inputs.duplicate(file, @input_copy()) }
 }
 
@@ -115,7 +112,7 @@ pub fn Workspace.entries(self, max_file_bytes: Size = system.no_limit) -> Map<Te
 
 // Copies the work folder into the empty folder `target`, and returns the paths that were left out.
 pub fn Workspace.copy_work(self, target: io.Folder) -> List<Text> {
-  trees.duplicate(io.Folder.open_to_edit(@scratch), "work", target)
+  trees.copy_after_run(io.Folder.open_to_edit(@scratch), "work", target)
 }
 
 // Returns how many bytes of disk the work folder takes.
@@ -126,38 +123,4 @@ pub fn Workspace.work_size(self) -> Int {
 
 fn read_start(file: io.File, max_bytes: Size) -> List<u8> {
   file.read_exact(0, min(file.size(), max_bytes)) else fail file.error(:changed)
-}
-
-// Keeps modes and times, which programs such as make and tar depend on.
-fn copy_tree(source: io.Folder, target: io.Folder) {
-  entries = source.walk(enter: _ => true)
-  for entry in entries {
-    path = entry.name
-    match entry.stat.kind {
-      :folder => target.make_folders(path, durable: false)
-      :file => {
-        file = target.create_new(path, replacing: none)
-        source.open(path).read_with(chunk => file.add(chunk))
-      }
-      :link => copy_link(source, target, path)
-      :pipe | :socket | :char_device | :block_device | :unknown => {
-        fail Uncopyable { path, reason: "isn't a file, a folder or a link" }
-      }
-    }
-  }
-
-  // A folder comes after its contents, since its mode may shut them away.
-  for entry in reverse entries {
-    trees.set_details(target, entry.name, trees.details_of(source, entry.name))
-  }
-
-  file_details.set_metadata(target, modified: file_details.metadata_of(source).modified)
-}
-
-// Through a link that leads out, one run could change what the next reads, or change the original.
-fn copy_link(source: io.Folder, target: io.Folder, path: Str) {
-  leads_to = system.decode_file_name(file_details.link_target_in(source, path))
-  file_details.make_symlink_below(target, path, leads_to) catch io.Error { reason: :invalid, .. } {
-    fail Uncopyable { path, reason: "is a link that may lead out of the copy" }
-  }
 }

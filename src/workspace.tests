@@ -54,7 +54,18 @@ test "a copy keeps modes, times and links" {
 test "a link that leads out is refused" {
   space = sample_workspace()
   file_details.make_symlink("../samples/sub/a", "samples/link")
-  expect space.refresh() fails Uncopyable { path: "link", .. }
+  expect space.refresh() fails trees.Uncopyable { path: "link", .. }
+}
+
+test "so is a pipe, and a link that stays inside but isn't written plainly" {
+  space = sample_workspace()
+  if each(true, false) {
+    file_details.make_pipe("samples/odd", 0o600)
+  } else {
+    _ = FileControl.any_link_in("sub/./a", io.Folder.open_to_edit("samples").handle, "odd")
+  }
+
+  expect space.refresh() fails trees.Uncopyable { path: "odd", .. }
 }
 
 test "a run may lock its files away, or remove its whole folder" {

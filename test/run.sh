@@ -44,6 +44,17 @@ expect_text err 'copied into themselves'
 expect_same_samples
 chmod 700 in/sub
 
+# A sample's zeros are written out, and the top of the copy has the samples' time but not their mode.
+mkdir sparse
+truncate -s 1M sparse/zeros
+touch -d @1000 sparse
+chmod 500 sparse
+expect_exit 0 -s sparse --from 20 --to 20 sh -ec '
+  [ "$(stat -c "%a %Y" .)" = "$(stat -c %a "$TMPDIR") 1000" ]
+  head -c 1M /dev/zero > written
+  [ $(stat -c %b zeros) = $(stat -c %b written) ]'
+chmod 700 sparse
+
 # A damaged file may be larger than memory.
 expect_exit 1 -s in --from 20 --to 20 sh -c '[ $(ulimit -n) != 20 ] || truncate -s 100G a'
 expect_line 'Falsely claimed success: 20'
