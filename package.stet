@@ -5,6 +5,6 @@ limits src/main.stet
   may read $--samples, $--input, ., /proc
   may edit $--keep, $TMPDIR, /tmp
   may run anything
-  only src/main may use exec.any_program
+  only src/commands may use exec.any_program
   only src/child may use exec.any_input
   only src/trees may use FileControl.any_link_in

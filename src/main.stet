@@ -8,6 +8,7 @@ import system
 import tasks
 import unix
 import ./child { Launch }
+import ./commands
 import ./delivery { Destination, Exhibit }
 import ./inputs
 import ./keeper { Keeper }
@@ -80,10 +81,10 @@ claim before child.run(_) inside run_afresh {
 }
 
 // Nor does one start until the arguments have been searched for a path to the original samples.
-claim before child.run(_) inside test_command { workspace.sample_argument returned none }
+claim before child.run(_) inside test_command { commands.sample_argument returned none }
 
 // Nothing else starts a program. The other two only look where paths lead.
-claim never uses programs except [child.run, command_for, workspace.sample_argument]
+claim never uses programs except [child.run, commands.command_for, commands.sample_argument]
 
 // This is the usual soft limit, so a command that needs more has to ask for it with --from.
 const highest_searched_limit = 1024
@@ -105,55 +106,6 @@ fn plan_for(options: Options) -> Plan {
     timeout: options.timeout,
     linger: options.linger,
   }
-}
-
-// A path such as ./build/tool, or a folder in PATH such as build, means what it does in the user's
-// shell, though the command runs in another folder. If there's no such program here, it's left to
-// be found among the samples.
-fn command_for(program: Str, arguments: [Text], samples: Path) -> exec.Command {
-  found = locate(program, samples) else return exec.any_program(program, arguments)
-
-  // A script may work in the folder that it's in, so a sample is never started from the original.
-  if workspace.sample_program(samples, found) is some(path) {
-    return exec.any_program(path, arguments)
-  }
-
-  if found.starts_with("/") { return exec.any_program(program, arguments) }
-  exec.any_program("{io.real_path(".")}/{found.trim_prefix("./")}", arguments)
-}
-
-// Returns the path of the program that a shell would try to start, or none if the copy has one
-// that comes first.
-fn locate(program: Str, samples: Path) -> Text? {
-  if program.contains("/") {
-    return if why_unrunnable(program) is some(:missing) { none } else { program }
-  }
-
-  top = io.real_path(samples)
-  for folder in (try Env.get("PATH")).split(':') {
-    path: Text = "{if folder.is_empty() { "." } else { folder }}/{program}"
-    if why_unrunnable(path) is none { return path }
-    if stays_below(path) and why_unrunnable("{top}/{path}") is none { return none }
-  }
-
-  none
-}
-
-// Whether a path is relative, and never climbs above the folder that it starts from.
-fn stays_below(path: Str) -> Bool {
-  var depth = 0
-  for name in path.split('/') {
-    if name is "" | "." { continue }
-    depth += if name == ".." { -1 } else { 1 }
-    if depth < 0 { return false }
-  }
-
-  not path.starts_with("/")
-}
-
-fn why_unrunnable(path: Str) -> system.FsError? {
-  exec.check_exists(exec.any_program(path)) catch reason { return reason }
-  none
 }
 
 fn run_afresh(options: Options, command: exec.Command, space: Workspace, request: Request) -> Run {
@@ -278,13 +230,13 @@ fn test_command(options: Options) -> u8 {
   }
 
   arguments = options.arguments.texts()
-  if workspace.sample_argument(samples, arguments) is some(argument) {
+  if commands.sample_argument(samples, arguments) is some(argument) {
     return complain(
       "\"{argument}\" leads to the original samples and not a run's copy, so name it relative to the samples"
     )
   }
 
-  command = command_for(options.program.text(), arguments, samples)
+  command = commands.command_for(options.program.text(), arguments, samples)
   inputs.with_snapshot(options.input?.path(), input => io.with_temp_folder(scratch => {
     space = Workspace { samples, scratch, input }
     folder = options.keep else return conclude(options, plan, command, space).tell()

@@ -1,7 +1,5 @@
 // The folders that a run works in. They have the same paths in every run, since output may name
 // them.
-import error
-import exec { any_argument }
 import file_details
 import io
 import system
@@ -16,51 +14,6 @@ pub data Workspace { samples: Path, scratch: Path, input: Path? = none }
 pub fn Workspace.work_folder(self) -> Path { "{@scratch}/work" }
 pub fn Workspace.temp_folder(self) -> Path { "{@scratch}/tmp" }
 pub fn Workspace.input_copy(self) -> Path { "{@scratch}/input" }
-
-// Returns a program's path from the top of the copy, or none if it isn't a sample. A link among the
-// samples keeps its name, since the program may go by that.
-pub fn sample_program(samples: Path, program: Str) -> Text? {
-  top = "{io.real_path(samples)}/"
-  path: Text = if program.starts_with("/") { program } else { "{io.real_path(".")}/{program}" }
-  (folder, name) = path.cut_last('/')
-  places = resolve(["{folder}/", path])
-  unfollowed = "{places[0]}/{name else ""}"
-  "./{try (unfollowed.strip_prefix(top) else places[1].strip_prefix(top))}"
-}
-
-// Returns an argument that would lead the command to the original samples: one that's an absolute
-// path to them or into them, whole or after its first `=`.
-pub fn sample_argument(samples: Path, arguments: [Text]) -> Text? {
-  top = "{io.real_path(samples)}/"
-  for is_whole in [true, false] {
-    suspects = arguments.filter(argument => path_in(argument, is_whole).starts_with("/"))
-    places = resolve(suspects.map(argument => copy path_in(argument, is_whole)))
-    if places.find_where(place => "{place}/".starts_with(top)) is some(at) { return suspects[at] }
-  }
-
-  none
-}
-
-fn path_in(argument: Str, is_whole: Bool) -> Str {
-  if is_whole { argument } else { argument.cut('=').1 else "" }
-}
-
-// Tells where absolute paths lead, or would once their missing names were made.
-//
-// This starts readlink because they may be anywhere, and the tool itself reads few places. Like the
-// command, it has its own descriptors and folder, so /dev/stdin and /proc/self/cwd aren't the
-// tool's.
-fn resolve(paths: [Text]) -> List<Text> {
-  if paths.is_empty() { return [] }
-  command: Command = "readlink -m -z -- {any_argument(paths)}"
-  finished = exec.run(command, exec.Start { folder: "/proc" }, timeout: 10s) catch e {
-    fail error.other("can't run readlink: {e}")
-  }
-
-  places = (finished.output_if_ok() else []).split(0).filter(place => not place.is_empty())
-  if places.size != paths.size { fail error.other("readlink can't tell where a path leads") }
-  places.map(place => system.decode_file_name(place))
-}
 
 // Replaces whatever the last run left with a copy of the samples, a copy of any input and an empty
 // temporary folder.
