@@ -4,18 +4,16 @@ import error
 import exec
 import io
 import sockets
-import system
-import tasks
 import unix
 import ./child { Launch }
 import ./commands
-import ./delivery { Destination, Exhibit }
+import ./conclusions { Conclusion, complain }
+import ./delivery { Destination }
 import ./inputs
-import ./keeper { Keeper }
-import ./report
+import ./keeper
 import ./runs { Run }
 import ./shelf { Shelf }
-import ./sweep { Plan, Request, Sweep }
+import ./sweep { Plan, Request }
 import ./trees
 import ./workspace { Workspace }
 
@@ -89,8 +87,6 @@ claim never uses programs except [child.run, commands.command_for, commands.samp
 // This is the usual soft limit, so a command that needs more has to ask for it with --from.
 const highest_searched_limit = 1024
 
-const untestable_exit_code: u8 = 2
-
 fn plan_for(options: Options) -> Plan {
   :ok(_, hard) =
     Process.resource_limit(:files) else fail error.other("can't read the open-file limit")
@@ -158,62 +154,18 @@ fn run_afresh(options: Options, command: exec.Command, space: Workspace, request
   made
 }
 
-// How a test ended. `text` is its report, or else says which healthy run ended it.
-data Conclusion { text: Text, exit_code: u8, exhibits: List<Exhibit> }
-
-fn Conclusion.has_report(self) -> Bool { @exit_code != untestable_exit_code }
-
-fn Conclusion.tell(self) -> u8 {
-  if not @has_report() { return complain(@text) }
-  Console.print(@text)
-  @exit_code
-}
-
-fn complain(message: Str) -> u8 {
-  if not tasks.is_canceled() { io.print_error("fdlimit: {message}") }
-  untestable_exit_code
-}
-
 fn conclude(options: Options, plan: Plan, command: exec.Command, space: Workspace) -> Conclusion {
   done = space.clearing_after(
     () => sweep.perform(plan, request => run_afresh(options, command, space, request))
   ) catch e {
     return match e {
-      sweep.Unhealthy(run) => ended_by_healthy_run(run.number, report.of_unhealthy(run))
-      sweep.UnfinishedWork(run) => ended_by_healthy_run(run.number, report.of_unfinished_work(run))
+      sweep.Unhealthy(run) => Conclusion.of_unhealthy(run)
+      sweep.UnfinishedWork(run) => Conclusion.of_unfinished_work(run)
       else => fail e
     }
   }
 
-  findings = done.findings()
-  Conclusion {
-    text: report.of_sweep(done),
-    exit_code: report.verdict(findings).exit_code,
-    exhibits: delivery.exhibits_for(findings),
-  }
-}
-
-fn ended_by_healthy_run(number: Int, text: Str) -> Conclusion {
-  exhibits = delivery.exhibits_for_unhealthy(number)
-  Conclusion { text, exit_code: untestable_exit_code, exhibits }
-}
-
-fn Conclusion.keep_and_tell(self, held: Keeper, destination: Destination, folder_name: Str) -> u8 {
-  last_line = report.of_kept(@exhibits.size, folder_name)
-  whole = concat([@text, "\n", system.raw_name_bytes(last_line), "\n"])
-  receipt = destination.deliver(held, @exhibits, if @has_report() { whole } else { none }) catch e {
-    if not tasks.is_canceled() { _ = @tell() }
-    return complain("--keep {folder_name}: nothing was saved: {e}")
-  }
-
-  if not @has_report() {
-    io.print_error("fdlimit: {@text}\n{last_line}")
-    return @exit_code
-  }
-
-  Stdout.write(whole)
-  if Stdout.flush() is :failed(reason) and reason != :busy { receipt.take_back() }
-  @exit_code
+  Conclusion.of_sweep(done)
 }
 
 fn test_command(options: Options) -> u8 {
