@@ -276,7 +276,7 @@ pub proof fn steady_line_is_counted(
 }
 
 // Nor can such a word be lost, even from standard error.
-pub proof fn steady_word_is_missed(
+pub proof fn lost_word_is_noticed(
   baseline: Baseline,
   output: Output,
   subject: Subject,
@@ -305,7 +305,7 @@ pub proof fn steady_word_is_missed(
 
 // Text can't lose over half of its bytes unseen, however few words it has, if it never did so in a
 // healthy run.
-pub proof fn halved_text_is_missed(
+pub proof fn halved_text_is_noticed(
   baseline: Baseline,
   output: Output,
   subject: Subject,
@@ -322,7 +322,7 @@ pub proof fn halved_text_is_missed(
     }
   }
 
-  loss = Aspect { subject, property: :contents(:halved_text, 0) }
+  loss = Aspect { subject, property: :contents(:halved_text_bytes, 0) }
   prove baseline.is_steady(loss)
   prove if output.bytes_of(subject) is some(text) and 2 * text.size < size {
     outputs.is_damaged_in(baseline.reference, output, loss)

@@ -5,23 +5,23 @@
 
 // One way in which output can differ. A check that isn't `conclusive` can be upset by rare chance
 // in output that varies, as when one of many timings is 1ms for once, so it has to repeat to count.
-pub table Check   | conclusive: Bool {
-  bytes           | true
-  emptied         | true
-  halved          | true   // by `length`
-  halved_text     | true   // in bytes, since one word can be all of it
-  length          | true   // in words for text, and otherwise in bytes
-  shortfall       | false  // at least `at` shorter
-  block           | true
-  line_count      | true
-  line_tally      | false  // how often a line appears; Trial.is_damage says when once is enough
-  word_tally      | true   // how often a word appears, wherever that is
-  lost_word       | false  // the same, if it's less often
-  lost_line       | false
-  line_order      | false  // whether a line has changed places with another
-  last_break      | false  // whether the text ends with a line break
-  word_in_place   | false
-  number_in_place | false  // a word with digits has become one with none
+pub table Check         | conclusive: Bool {
+  bytes                 | true
+  emptied               | true
+  halved_words_or_bytes | true   // text has under half its words, or binary output its bytes
+  halved_text_bytes     | true   // text has under half its bytes, as one word can be all of it
+  length                | true   // in words for text, and otherwise in bytes
+  shortfall             | false  // at least `at` shorter
+  block                 | true
+  line_count            | true
+  line_tally            | false  // how often a line appears; but see Trial.is_damage
+  word_tally            | true   // how often a word appears, wherever that is
+  lost_word             | false  // the same, if it's less often
+  lost_line             | false
+  line_order            | false  // whether a line has changed places with another
+  last_break            | false  // whether the text ends with a line break
+  word_in_place         | false
+  number_in_place       | false  // a word with digits has become one with none
 }
 
 // `at` tells apart the checks of one kind. It's a position in the expected version, so it means the
@@ -39,7 +39,7 @@ pub spec fn may_fail(expected: [u8], found: [u8], check: Check, at: Int) -> Bool
     :lost_line => surplus(lines_of(expected), lines_of(found), at) < 0
     :word_tally => surplus(words_of(expected), words_of(found), at) != 0
     :block => block_of(found, expected.size, at) != block_of(expected, expected.size, at)
-    :halved_text => 2 * found.size < expected.size
+    :halved_text_bytes => 2 * found.size < expected.size
     else => true
   }
 }
@@ -60,7 +60,7 @@ pub spec fn must_fail(expected: [u8], found: [u8], check: Check, at: Int) -> Boo
     :block => 0 <= at < expected.size
       and is_multiple(at, block_size(expected.size))
       and block_of(found, expected.size, at) != block_of(expected, expected.size, at)
-    :halved_text => at == 0 and 2 * found.size < expected.size
+    :halved_text_bytes => at == 0 and 2 * found.size < expected.size
     else => false
   }
 }
@@ -124,12 +124,14 @@ pub fn is_text(bytes: [u8]) -> Bool {
 // Even if the length varies, falling short by far more than healthy runs do is damage. So there's a
 // check for each power of two.
 fn length_changes(expected: Size, found: Size, unit: Str) -> List<Change> {
-  claim every change in result { change.check is :length | :halved | :shortfall }
+  claim every change in result {
+    change.check is :length | :halved_words_or_bytes | :shortfall
+  }
 
   if found == expected { return [] }
   detail = wrong_count(expected, found, unit)
   var all: List<Change> = [Change { check: :length, detail }], step = 1
-  if found < expected / 2 { all.push(Change { check: :halved, detail }) }
+  if found < expected / 2 { all.push(Change { check: :halved_words_or_bytes, detail }) }
   while step <= expected - found {
     all.push(Change { check: :shortfall, at: step, detail })
     step *= 2
@@ -261,13 +263,13 @@ pub fn size_changes(expected: [u8], found: [u8]) -> List<Change> {
   claim if expected == found { result.is_empty() }
   claim every change in result { may_fail(expected, found, change.check, change.at) }
   claim every at: Int {
-    if reads_as_text(expected) and must_fail(expected, found, :halved_text, at) {
-      has_damage(result, :halved_text, at)
+    if reads_as_text(expected) and must_fail(expected, found, :halved_text_bytes, at) {
+      has_damage(result, :halved_text_bytes, at)
     }
   }
 
   if 2 * found.size >= expected.size or not is_text(expected) { return [] }
-  [Change { check: :halved_text, detail: wrong_count(expected.size, found.size, "byte") }]
+  [Change { check: :halved_text_bytes, detail: wrong_count(expected.size, found.size, "byte") }]
 }
 
 pub spec fn lines_of(text: [u8]) -> [[u8]] {

@@ -42,13 +42,17 @@ pub data Difference { aspect: Aspect, detail: Text, is_harmless: Bool = false }
 
 // Whether one run that differs in this is enough to show damage.
 pub fn Aspect.is_conclusive(self) -> Bool {
-  claim if @property is :presence | :name | :kind | :contents(:bytes, _) { result }
-  claim if @property is :name_part(_) | :part_count | :mode | :extra_entries { result }
-  claim if @property is :contents(:emptied | :length | :block | :line_count | :word_tally, _) {
-    result
-  }
-
-  claim if @property is :contents(:halved_text, _) { result }
+  claim result
+    == (@property is :presence
+      | :name
+      | :name_part(_)
+      | :part_count
+      | :kind
+      | :mode
+      | :contents_under_any_name
+      | :extra_entries
+      | :contents(:bytes | :emptied | :length | :block | :line_count | :word_tally, _)
+      | :contents(:halved_words_or_bytes | :halved_text_bytes, _))
 
   match @property {
     :contents(check, _) => check.conclusive
@@ -150,7 +154,7 @@ spec fn is_checked(subject: Subject, expected: [u8], check: Check) -> Bool {
     return subject == :stdout or contents.reads_as_text(expected)
   }
 
-  if check == :halved_text { return contents.reads_as_text(expected) }
+  if check == :halved_text_bytes { return contents.reads_as_text(expected) }
   contents.applies_to(expected, check)
 }
 

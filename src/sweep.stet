@@ -205,7 +205,7 @@ spec fn Sweep.is_plainly_damaged(self, made: Run, aspect: Aspect) -> Bool {
     and @baseline.is_steady(aspect)
     and @baseline.wanderings_of(aspect.family()) < 3
     and (aspect.family_across_files() is not some(wider) or @baseline.wanderings_of(wider) < 3)
-    and (aspect.property is :contents(:line_count | :word_tally | :block | :halved_text, _)
+    and (aspect.property is :contents(:line_count | :word_tally | :block | :halved_text_bytes, _)
       or (aspect.property is :contents(:line_tally, _)
         and @baseline.surprises_in(aspect.subject) < 3))
 }
