@@ -2,6 +2,7 @@
 //
 // A comparison makes many overlapping checks, from "are the bytes the same?" down to single words.
 // A timestamp upsets only a few of them, so the others can still show damage right beside it.
+// The table `steps_for` in outputs.stet says which checks each kind of output gets.
 
 // One way in which output can differ. A check that isn't `conclusive` can be upset by rare chance
 // in output that varies, as when one of many timings is 1ms for once, so it has to repeat to count.
@@ -258,17 +259,17 @@ pub fn line_tallies(expected: [u8], found: [u8]) -> List<Change> {
   })
 }
 
-// Finds whether text has under half of its bytes.
+// Finds whether text has lost over half of its bytes.
 pub fn size_changes(expected: [u8], found: [u8]) -> List<Change> {
   claim if expected == found { result.is_empty() }
   claim every change in result { may_fail(expected, found, change.check, change.at) }
   claim every at: Int {
-    if reads_as_text(expected) and must_fail(expected, found, :halved_text_bytes, at) {
+    if must_fail(expected, found, :halved_text_bytes, at) {
       has_damage(result, :halved_text_bytes, at)
     }
   }
 
-  if 2 * found.size >= expected.size or not is_text(expected) { return [] }
+  if 2 * found.size >= expected.size { return [] }
   [Change { check: :halved_text_bytes, detail: wrong_count(expected.size, found.size, "byte") }]
 }
 

@@ -158,6 +158,109 @@ spec fn is_checked(subject: Subject, expected: [u8], check: Check) -> Bool {
   contents.applies_to(expected, check)
 }
 
+// The groups of checks that a stream or an entry may get.
+type Step =
+  | contents   // whether it's empty, then text's lines and words or else blocks, then any byte
+  | words      // only the words, so that text may be added
+  | mode       // the entry's permissions
+  | repeats    // lines that appear more often
+  | text_size  // whether it has under half of its bytes
+
+type Medium = stdout | stderr | file | other_entry  // Of the others, only a link has bytes.
+
+// Whether the bytes have changed, and if so, what the expected ones are.
+type Form = unchanged | text | binary
+
+// What's checked for each kind of output. The order matters, since a report only shows the first
+// damage to each stream or entry.
+table steps_for(medium: Medium, form: Form) -> [Step] {
+  :stdout or :stderr    | :unchanged => []
+  :stdout               | :text      => [:contents, :repeats, :text_size]
+  :stdout               | :binary    => [:contents, :repeats]
+  :stderr               | _          => [:words]
+  :file or :other_entry | :unchanged => [:mode]
+  :file                 | :text      => [:contents, :mode, :repeats, :text_size]
+  :other_entry          | :text      => [:contents, :mode, :repeats]
+  :file or :other_entry | :binary    => [:contents, :mode]
+}
+
+fn form_of(expected: [u8], found: [u8]) -> Form {
+  if found == expected { :unchanged } else if contents.is_text(expected) { :text } else { :binary }
+}
+
+// What one run had in a stream or an entry. A stream has no mode.
+data Version { bytes: [u8], mode: Int = 0 }
+
+fn Entry.version(self) -> Version { Version { bytes: @bytes, mode: @mode } }
+
+fn compare(
+  subject: Subject,
+  medium: Medium,
+  expected: Version,
+  found: Version,
+) -> List<Difference> {
+  claim is_sound(result, subject, expected.bytes, found.bytes)
+  claim if medium_fits(subject, medium) {
+    is_complete(result, subject, expected.bytes, found.bytes)
+  }
+
+  claim if medium != :stderr and found.bytes != expected.bytes {
+    reports(result, subject, :contents(:bytes, 0))
+  }
+
+  steps = steps_for(medium, form_of(expected.bytes, found.bytes))
+  first = steps.first() else return []
+
+  // The first step may find millions, which flat_map would copy.
+  var all = first.differences(subject, expected, found)
+  for step in steps[1..] { all.append(step.differences(subject, expected, found)) }
+  all
+}
+
+spec fn medium_fits(subject: Subject, medium: Medium) -> Bool {
+  (subject, medium) is (:stdout, :stdout) | (:stderr, :stderr) | (:entry(_), :file)
+}
+
+fn Step.differences(self, subject: Subject, expected: Version, found: Version) -> List<Difference> {
+  claim is_sound(result, subject, expected.bytes, found.bytes)
+  claim if self == :contents and found.bytes != expected.bytes {
+    reports(result, subject, :contents(:bytes, 0))
+  }
+
+  claim every check: Check {
+    every at: Int {
+      if is_made_by(self, expected.bytes, check)
+          and contents.must_fail(expected.bytes, found.bytes, check, at) {
+        reports(result, subject, :contents(check, at))
+      }
+    }
+  }
+
+  match self {
+    :contents => about(subject, contents.changes(expected.bytes, found.bytes))
+    :words => about(subject, contents.word_changes(expected.bytes, found.bytes))
+    :mode => mode_differences(subject, expected.mode, found.mode)
+    :repeats => about(subject, contents.line_tallies(expected.bytes, found.bytes))
+    :text_size => about(subject, contents.size_changes(expected.bytes, found.bytes))
+  }
+}
+
+spec fn is_made_by(step: Step, expected: [u8], check: Check) -> Bool {
+  match step {
+    :contents => contents.applies_to(expected, check)
+    :words => check == :word_tally
+    :mode => false
+    :repeats => check == :line_tally
+    :text_size => check == :halved_text_bytes
+  }
+}
+
+fn mode_differences(subject: Subject, expected: Int, found: Int) -> List<Difference> {
+  if found == expected { return [] }
+  detail = "has mode {found.to_radix(8, 3)} instead of {expected.to_radix(8, 3)}"
+  [difference(subject, :mode, detail)]
+}
+
 pub fn differences(expected: Output, found: Output) -> List<Difference> {
   claim if found.stdout != expected.stdout { reports(result, :stdout, :contents(:bytes, 0)) }
   claim every path, entry in expected.entries { covers(result, path, entry, found) }
@@ -216,11 +319,8 @@ fn stream_differences(expected: Output, found: Output) -> List<Difference> {
     }
   }
 
-  var all = about(:stdout, contents.changes(expected.stdout, found.stdout))
-  all.append(about(:stdout, contents.line_tallies(expected.stdout, found.stdout)))
-  all.append(about(:stdout, contents.size_changes(expected.stdout, found.stdout)))
-  all.append(about(:stderr, contents.word_changes(expected.stderr, found.stderr)))
-  all
+  compare(:stdout, :stdout, Version { bytes: expected.stdout }, Version { bytes: found.stdout })
+    + compare(:stderr, :stderr, Version { bytes: expected.stderr }, Version { bytes: found.stderr })
 }
 
 // Whether `all` has the damage to an entry's contents, and no check that its contents pass.
@@ -306,22 +406,8 @@ fn compare_entries(subject: Subject, expected: Entry, found: Entry) -> List<Diff
     return [difference(subject, :kind, "is {found.kind.noun} instead of {expected.kind.noun}")]
   }
 
-  var all = about(subject, contents.changes(expected.bytes, found.bytes))
-  if found.mode != expected.mode {
-    detail = "has mode {found.mode.to_radix(8, 3)} instead of {expected.mode.to_radix(8, 3)}"
-    all.push(difference(subject, :mode, detail))
-  }
-
-  // These come last, so that they're only shown if nothing else is wrong with the file.
-  if found.bytes != expected.bytes and contents.is_text(expected.bytes) {
-    all.append(about(subject, contents.line_tallies(expected.bytes, found.bytes)))
-  }
-
-  if expected.kind is :file {
-    all.append(about(subject, contents.size_changes(expected.bytes, found.bytes)))
-  }
-
-  all
+  medium: Medium = if expected.kind is :file { :file } else { :other_entry }
+  compare(subject, medium, expected.version(), found.version())
 }
 
 fn about(subject: Subject, changes: [Change]) -> List<Difference> {

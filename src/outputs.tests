@@ -24,6 +24,43 @@ test "so are a file's kind and mode" {
   expect sentences(expected, found) == ["a has mode 600 instead of 644"]
 }
 
+// A line is repeated, most of the bytes are lost and any mode changes. This names the last check of
+// `:contents`, and those of the steps after it, in the order that they're reported.
+fn failed_checks(medium: Medium, is_text: Bool) -> Text {
+  texts = ["{if is_text { "" } else { "\0" }}a long first line\nb\n", "b\nb\n"]
+  all = List.filled_by(2, run => {
+    bytes = copy texts[run].bytes
+    match medium {
+      :stdout => Output { stdout: bytes }
+      :stderr => Output { stderr: bytes }
+      :file => Output { entries: Map.of_pairs([("a", Entry { mode: run, bytes })]) }
+      :other_entry => Output {
+        entries: Map.of_pairs([("a", Entry { kind: :link, mode: run, bytes })]),
+      }
+    }
+  })
+
+  var names = differences(all[0], all[1]).filter_map(one => match one.aspect.property {
+    :contents(check, _) if check is :bytes | :line_tally | :halved_text_bytes => copy check.name
+    :mode => "mode"
+    else => none
+  })
+
+  names.dedup()
+  names.join(" ")
+}
+
+test failed_checks {
+  :stdout, true       => "bytes line_tally halved_text_bytes"
+  :stdout, false      => "bytes line_tally"
+  :stderr, true       => ""
+  :stderr, false      => ""
+  :file, true         => "bytes mode line_tally halved_text_bytes"
+  :file, false        => "bytes mode"
+  :other_entry, true  => "bytes mode line_tally"
+  :other_entry, false => "bytes mode"
+}
+
 test "standard error may gain text, but not lose it" {
   expected = Output { stderr: "3 passed\n".bytes }
   expect sentences(expected, Output { stderr: "warning\n3 passed\n".bytes }).is_empty()
