@@ -194,6 +194,12 @@ spec fn Sweep.runs_on_record(self) -> Int {
   @healthy_runs + @trials.sum(trial => trial.attempts.size)
 }
 
+// Whether the record has gained as many runs as this call has made, and has lost no healthy one.
+spec fn Sweep.has_every_run_since(self, earlier: Sweep) -> Bool {
+  ask.calls.size == @runs_on_record() - earlier.runs_on_record()
+    and @healthy_runs >= earlier.healthy_runs
+}
+
 spec fn lists(findings: [Finding], limit: Int, outcome: Outcome) -> Bool {
   findings.any(found => found.limit == limit and found.outcome == outcome)
 }
@@ -359,7 +365,7 @@ fn healthy_run<E>(
 }
 
 fn Sweep.learn<E>(edit self, run: fn(Request) -> Run fails E) {
-  claim has_same_runs(@trials, old @trials)
+  claim has_same_runs(@trials, old @trials) and stay_unpacked(@trials, old @trials)
   claim if succeeds {
     ask.calls.size == 1 and @healthy_runs == old @healthy_runs + 1
   }
@@ -378,7 +384,8 @@ fn Sweep.learn<E>(edit self, run: fn(Request) -> Run fails E) {
 // What a healthy run shows to vary is excused in earlier trials too.
 fn Sweep.add_healthy(edit self, made: Run) {
   claim identical(@baseline.others, old @baseline.others + [made.output])
-  claim has_same_runs(@trials, old @trials) and @work_killed_after == old @work_killed_after
+  claim has_same_runs(@trials, old @trials) and stay_unpacked(@trials, old @trials)
+  claim @work_killed_after == old @work_killed_after
 
   @healthy_runs += 1
   @slowest = max(@slowest, made.elapsed)
@@ -434,7 +441,8 @@ proof fn record_stays_true(before: Attempt, known: Baseline, after: Attempt, bas
 
 fn Sweep.excuse_killed_work(edit self, time: Duration) {
   proved require @plan.linger is not none
-  claim has_same_runs(@trials, old @trials) and @work_killed_after == time
+  claim has_same_runs(@trials, old @trials) and stay_unpacked(@trials, old @trials)
+  claim @work_killed_after == time
 
   @work_killed_after = time
   for edit trial in @trials { trial.excuse_killed_work() }
@@ -451,19 +459,20 @@ spec fn has_same_runs(trials: [Trial], earlier: [Trial]) -> Bool {
   trials.size == earlier.size and every at, trial in trials {
     trial.limit == earlier[at].limit
       and trial.attempts.size == earlier[at].attempts.size
-      and (trial.is_unpacked() or not earlier[at].is_unpacked())
       and every index, attempt in trial.attempts {
         identical(attempt.origin, earlier[at].attempts[index].origin)
       }
   }
 }
 
-fn Sweep.find_top<E>(edit self, ceiling: Int, run: fn(Request) -> Run fails E) -> Int {
-  claim if succeeds {
-    ask.calls.size == @runs_on_record() - (old self).runs_on_record()
-      and @healthy_runs >= old @healthy_runs
-  }
+// Whether each trial that was unpacked still is.
+spec fn stay_unpacked(trials: [Trial], earlier: [Trial]) -> Bool {
+  trials.size == earlier.size
+    and every at, trial in trials { trial.is_unpacked() or not earlier[at].is_unpacked() }
+}
 
+fn Sweep.find_top<E>(edit self, ceiling: Int, run: fn(Request) -> Run fails E) -> Int {
+  claim if succeeds { @has_every_run_since(old self) }
   claim if succeeds and (old @trials).is_empty() {
     has_distinct_limits(@trials) and limits_of(@trials).all(tried => tried <= result)
   }
@@ -471,7 +480,7 @@ fn Sweep.find_top<E>(edit self, ceiling: Int, run: fn(Request) -> Run fails E) -
   var limit = min(max(first_probe, @plan.bottom), ceiling)
   loop {
     // The prover doesn't always find this one by itself.
-    invariant ask.calls.size == @runs_on_record() - (old self).runs_on_record()
+    invariant @has_every_run_since(old self)
     invariant limit > 0 or limit == ceiling
     invariant if (old @trials).is_empty() {
       has_distinct_limits(@trials) and limits_of(@trials).all(tried => tried < limit)
@@ -484,11 +493,7 @@ fn Sweep.find_top<E>(edit self, ceiling: Int, run: fn(Request) -> Run fails E) -
 
 // Tries each limit that hasn't been tried yet, from the top down.
 fn Sweep.try_range<E>(edit self, bottom: Int, top: Int, run: fn(Request) -> Run fails E) {
-  claim if succeeds {
-    ask.calls.size == @runs_on_record() - (old self).runs_on_record()
-      and @healthy_runs >= old @healthy_runs
-  }
-
+  claim if succeeds { @has_every_run_since(old self) }
   claim if succeeds { has_tried(@trials, bottom, top) }
   claim if succeeds {
     limits_of(@trials).all(tried => tried <= top or limits_of(old @trials).has(tried))
@@ -520,11 +525,7 @@ fn Sweep.sort_trials(edit self) {
 
 // Returns whether the command worked every time.
 fn Sweep.try_limit<E>(edit self, limit: Int, run: fn(Request) -> Run fails E) -> Bool {
-  claim if succeeds {
-    ask.calls.size == @runs_on_record() - (old self).runs_on_record()
-      and @healthy_runs >= old @healthy_runs
-  }
-
+  claim if succeeds { @has_every_run_since(old self) }
   claim if succeeds { limits_of(@trials) == limits_of(old @trials) + [limit] }
 
   at = @trials.size
@@ -546,11 +547,7 @@ fn release_if_cleared(settled: Trial) {
 // A later healthy run can explain some of a trial's flaws, and leave the others unconfirmed again.
 fn Sweep.settle<E>(edit self, run: fn(Request) -> Run fails E) {
   claim limits_of(@trials) == limits_of(old @trials)
-  claim if succeeds {
-    ask.calls.size == @runs_on_record() - (old self).runs_on_record()
-      and @healthy_runs >= old @healthy_runs
-  }
-
+  claim if succeeds { @has_every_run_since(old self) }
   claim if succeeds { @trials.all(trial => @is_settled(trial)) }
 
   var at = 0
@@ -579,21 +576,14 @@ fn Sweep.witnesses_needed(self, trial: Trial) -> Int {
 
 fn Sweep.advance<E>(edit self, at: Int, run: fn(Request) -> Run fails E) {
   claim limits_of(@trials) == limits_of(old @trials)
-  claim if succeeds {
-    ask.calls.size == @runs_on_record() - (old self).runs_on_record()
-      and @healthy_runs >= old @healthy_runs
-  }
+  claim if succeeds { @has_every_run_since(old self) }
 
   if @trials[at].needs_attempt() { @attempt(at, run) } else { @learn(run) }
 }
 
 fn Sweep.attempt<E>(edit self, at: Int, run: fn(Request) -> Run fails E) {
   claim limits_of(@trials) == limits_of(old @trials)
-  claim if succeeds {
-    ask.calls.size == @runs_on_record() - (old self).runs_on_record()
-      and @healthy_runs >= old @healthy_runs
-  }
-
+  claim if succeeds { @has_every_run_since(old self) }
   claim before Sweep.add_limited(_, place, made) {
     place == at
       and last ask(request, _) returned answer
@@ -624,7 +614,8 @@ fn Sweep.attempt<E>(edit self, at: Int, run: fn(Request) -> Run fails E) {
 }
 
 fn Sweep.unpack(edit self, at: Int) {
-  claim has_same_runs(@trials, old @trials) and @trials[at].is_unpacked()
+  claim has_same_runs(@trials, old @trials) and stay_unpacked(@trials, old @trials)
+  claim @trials[at].is_unpacked()
 
   @trials[at].unpack(@baseline.varying)
 }
@@ -676,7 +667,7 @@ fn Sweep.add_limited(edit self, at: Int, made: Run) {
 
 fn Sweep.abridge_latest(edit self, at: Int) {
   proved require 0 <= at < @trials.size and @trials[at].is_unpacked()
-  claim has_same_runs(@trials, old @trials)
+  claim has_same_runs(@trials, old @trials) and stay_unpacked(@trials, old @trials)
 
   latest = @trials[at].attempts.size - 1
   edit attempt = @trials[at].attempts[latest]
