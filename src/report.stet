@@ -5,7 +5,7 @@ import ./outputs { Difference, Subject }
 import ./procfs { Snapshot }
 import ./runs { Ending, Outcome }
 import ./sweep { Sweep, UnfinishedWork, Unhealthy }
-import ./trials { Attempt, Finding }
+import ./trials { Example, Finding }
 
 // How many files, or harmless failures, are listed before the rest are only counted.
 const max_examples = 5
@@ -52,7 +52,7 @@ pub fn of_sweep(done: Sweep) -> Text {
 
 pub fn of_unhealthy(failure: Unhealthy) -> Text {
   var lines: List<Text> = ["healthy run {failure.number} failed, so no limit can be judged"]
-  for line in evidence(failure.attempt) { lines.push("  {line}") }
+  for line in evidence(failure.example) { lines.push("  {line}") }
   if failure.after_limit is some(limit) {
     lines.push(
       "Either the command is flaky, or the run at limit {limit} broke something outside its folder."
@@ -125,17 +125,17 @@ fn evidence_by_limit(group: [Finding], outcome: Outcome) -> List<Text> {
 }
 
 // The first line says how the run ended.
-fn evidence(attempt: Attempt) -> List<Text> {
-  var lines: List<Text> = [describe(attempt.ending)]
-  lines.append(damage_lines(attempt.differences))
-  if attempt.work_killed_after is some(time) { lines.push(describe_killed_work(time)) }
-  if attempt.message is some(message) {
+fn evidence(example: Example) -> List<Text> {
+  var lines: List<Text> = [describe(example.ending)]
+  lines.append(damage_lines(example.damage))
+  if example.work_killed_after is some(time) { lines.push(describe_killed_work(time)) }
+  if example.message is some(message) {
     lines.push("it said: {message}")
-  } else if runs.classify(attempt.ending, is_damaged: false) is :failed_honestly {
+  } else if runs.classify(example.ending, is_damaged: false) is :failed_honestly {
     lines.push("it said nothing on standard error")
   }
 
-  if attempt.ending is :stopped(stall) {
+  if example.ending is :stopped(stall) {
     if stall.processes.is_empty() { lines.push("nothing was read from /proc") }
     for process in stall.processes { lines.append(process_lines(process)) }
   }

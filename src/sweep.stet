@@ -5,7 +5,7 @@ import ./bundles { Store }
 import ./outputs { Aspect, Difference }
 import ./runs { Outcome, Run }
 import ./shelf { Shelf }
-import ./trials { Attempt, Finding, Origin, Trial, are_alike, aspects_of, is_from }
+import ./trials { Attempt, Example, Finding, Origin, Trial, are_alike, aspects_of, is_from }
 
 const first_probe = 64
 const healthy_timeout = 5m
@@ -51,7 +51,7 @@ pub data Request {
 }
 
 // A run failed with its limit left alone, so nothing can be blamed on the limit.
-pub data Unhealthy { number: Int, after_limit: Int?, attempt: Attempt }
+pub data Unhealthy { number: Int, after_limit: Int?, example: Example }
 
 // A healthy run's background work had to be killed, and the user hasn't chosen a time for it.
 pub data UnfinishedWork { number: Int, killed_after: Duration }
@@ -306,7 +306,7 @@ pub fn Sweep.findings(self) -> List<Finding> {
   // Every false success has evidence, and none of it is in a part that has varied.
   claim every found in result {
     (found.outcome != :false_success or found.example.has_evidence())
-      and found.example.differences.all(one => not @baseline.varying.has(one.aspect))
+      and found.example.damage.all(one => not @baseline.varying.has(one.aspect))
   }
 
   proof limits_differ(@trials)
@@ -352,7 +352,7 @@ fn healthy_run<E>(
     fail Unhealthy {
       number,
       after_limit,
-      attempt: Attempt { ending: made.ending, message: made.message() },
+      example: Example { ending: made.ending, message: made.message() },
     }
   }
 

@@ -237,7 +237,7 @@ test "files that are cut short are caught, though their folders have random name
   })
 
   expect sweep.limits(:false_success) == [3]
-  damage = sweep.findings()[3].example.differences.map(one => one.sentence())
+  damage = sweep.findings()[3].example.damage.map(one => one.sentence())
   expect Set.of(damage.filter_map(sentence => sentence.cut('/').1)) == Set.of([
     "rows200.txt has 101 lines instead of 201",
     "rows300.txt has 101 lines instead of 301",
@@ -418,7 +418,7 @@ test "one run's damage is still found behind what a healthy run excuses at a lat
 
   expect sweep.trials[0].finding(:false_success) is some(found)
     and found.example_index == 1
-    and found.example.differences[0].detail == `lacks "total"`
+    and found.example.damage[0].detail == `lacks "total"`
 }
 
 type Slip = lost | repeated | reworded
@@ -482,7 +482,7 @@ test "steady damage is confirmed wherever it lies among chance differences of it
   expect sweep.limits(:false_success) == [3]
   found = sweep.findings()[0]
   expect not found.is_unconfirmed()
-  expect found.example.differences.all(
+  expect found.example.damage.all(
     one => one.detail.contains("line {struck + 2}") or one.detail.contains("a b {struck}\"")
   )
 }

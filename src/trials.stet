@@ -122,13 +122,25 @@ pub data Trial {
   wandering: Set<Family> = Set(),
 }
 
-// An outcome that `times` of a limit's runs had. The differences in `example` are all damage.
+// What a report shows of one run.
+pub data Example {
+  ending: Ending,
+  message: Text? = none,
+  damage: List<Difference> = [],
+  work_killed_after: Duration? = none,
+}
+
+pub spec fn Example.has_evidence(self) -> Bool {
+  not @damage.is_empty() or @work_killed_after is not none
+}
+
+// An outcome that `times` of a limit's runs had.
 pub data Finding {
   limit: Int,
   outcome: Outcome,
   times: Int,
   out_of: Int,
-  example: Attempt,
+  example: Example,
   example_index: Int,  // which of the limit's runs that is
 }
 
@@ -187,7 +199,7 @@ pub spec fn Trial.bears_out(self, found: Finding) -> Bool {
     and @had(shown, found.outcome)
     and found.example.ending == shown.ending
     and found.example.message == shown.message
-    and found.example.differences.all(one => shown.differences.has(one))
+    and found.example.damage.all(one => shown.differences.has(one))
 }
 
 // The aspects in which each run differed. A run may have thousands, too many to search for each.
@@ -287,7 +299,7 @@ pub fn Trial.finding(self, outcome: Outcome) -> Finding? {
 
   // And it takes that to blame the limit for what healthy runs keep doing in one place or another.
   claim if result is some(found) {
-    every one in found.example.differences {
+    every one in found.example.damage {
       not one.aspect.is_among(@wandering) or @sightings(one.aspect) >= 5
     }
   }
@@ -311,10 +323,10 @@ pub fn Trial.finding(self, outcome: Outcome) -> Finding? {
 
   // Work that was cut short is always shown, even if the first of these runs had none.
   killed = @attempts.first_where(one => one.work_killed_after is not none)
-  example = Attempt {
+  example = Example {
     ending: first.ending,
     message: first.message,
-    differences: damage,
+    damage,
     work_killed_after: if outcome is :false_success { killed?.work_killed_after } else { none },
   }
 

@@ -98,7 +98,7 @@ type Repeats = Int where 1 <= it <= 5
 // All that a report says of a trial, which shows the first damage to each file.
 fn summary(trial: Trial) -> List<(Outcome, Int, Int, List<Difference>)> {
   trial.findings().map(found => {
-    by_file = found.example.differences.group_by(one => one.aspect.subject)
+    by_file = found.example.damage.group_by(one => one.aspect.subject)
     (found.outcome, found.times, found.example_index, by_file.map((_, all) => copy all[0]))
   })
 }
