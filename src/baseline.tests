@@ -1,6 +1,7 @@
 import random
+import ./attempts { Attempt }
 import ./helpers { Outlet, printing, with_files }
-import ./trials { Attempt, Trial }
+import ./trials { Trial }
 
 fn learned_from(healthy: [Output]) -> Baseline {
   var baseline = Baseline.new(healthy[0])
@@ -151,7 +152,7 @@ fn repeated_lines(healthy: [Page], found: Page) -> List<Line> {
 fn trial_of(healthy: [Page], found: Page, outlet: Outlet) -> Trial {
   baseline = learned_from(healthy.map(page => outlet.holding(page.text())))
   differences = baseline.unexplained(outlet.holding(found.text()))
-  attempt = Attempt { ending: :exited(0), differences }
+  attempt = Attempt { ending: :exited(0), differences: :unpacked(differences) }
   Trial { limit: 5, attempts: [attempt], erratic: baseline.erratic() }
 }
 
@@ -170,7 +171,8 @@ test "just the steady lines are named as repeated, in order" (
   found: Page,
   outlet: Outlet,
 ) {
-  damage = trial_of(healthy, found, outlet).attempts[0].differences
+  trial = trial_of(healthy, found, outlet)
+  damage = trial.attempts[0].at_hand()
   named = damage.filter_map(one => one.detail.strip_prefix("has more of "))
   expect named == repeated_lines(healthy, found).map(line => line.quoted)
 }

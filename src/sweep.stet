@@ -1,11 +1,13 @@
 // Decides which runs to make, and in what order. The caller supplies the function that makes one.
 import system
+import ./attempts { Attempt, Origin, are_alike, aspects_of, is_from }
 import ./baseline { Baseline }
 import ./bundles { Store }
 import ./outputs { Aspect, Difference }
+import ./packing { hides_nothing, is_unpacked }
 import ./runs { Outcome, Run }
 import ./shelf { Shelf }
-import ./trials { Attempt, Example, Finding, Origin, Trial, are_alike, aspects_of, is_from }
+import ./trials { Example, Finding, Trial }
 
 const first_probe = 64
 const healthy_timeout = 5m
@@ -90,7 +92,7 @@ spec fn is_faithful(trial: Trial, baseline: Baseline) -> Bool {
     and trial.attempts.all(
       attempt => attempt.origin.limit == trial.limit and is_true_record(attempt, baseline)
     )
-    and trial.hides_nothing()
+    and hides_nothing(trial)
 }
 
 // Whether an attempt has its run's ending and just those of its differences that aren't excused,
@@ -98,12 +100,11 @@ spec fn is_faithful(trial: Trial, baseline: Baseline) -> Bool {
 spec fn is_true_record(attempt: Attempt, baseline: Baseline) -> Bool {
   origin = attempt.origin
   attempt.ending == origin.run.ending
-    and attempt.differences.all(
-      one => origin.differences.has(one) and not baseline.varying.has(one.aspect)
-    )
-    and attempt.record().all(one => origin.differences.has(one))
+    and attempt.at_hand()
+      .all(one => origin.differences.has(one) and not baseline.varying.has(one.aspect))
+    and attempt.in_full().all(one => origin.differences.has(one))
     and origin.differences.all(
-      one => attempt.record().has(one)
+      one => attempt.in_full().has(one)
         or baseline.varying.has(one.aspect)
         or is_crowded_out(one, attempt, baseline)
     )
@@ -114,7 +115,7 @@ spec fn is_crowded_out(one: Difference, attempt: Attempt, baseline: Baseline) ->
   attempt.is_abridged
     and attempt.origin.differences.any(
       other => are_alike(other, one)
-        and (attempt.record().has(other) or baseline.varying.has(other.aspect))
+        and (attempt.in_full().has(other) or baseline.varying.has(other.aspect))
     )
 }
 
@@ -234,8 +235,7 @@ proof fn damage_is_on_record(sweep: Sweep, trial: Trial, attempt: Attempt, aspec
   prove attempt.origin.differences.any(one => one.aspect == aspect)
 
   // A packed run is known to be damaged, and any other has damage of this kind at hand.
-  prove attempt.packed is not none
-    or attempt.differences.any(one => one.aspect.family() == aspect.family())
+  prove attempt.is_packed() or attempt.at_hand().any(one => one.aspect.family() == aspect.family())
   prove trial.is_damaged(attempt)
 }
 
@@ -418,7 +418,7 @@ fn catch_up(edit trial: Trial, known: ProofOnly<Baseline>, baseline: Baseline, e
   proved require every attempt in trial.attempts { has_steady_damage(attempt.origin, baseline) }
   claim is_faithful(trial, baseline)
   claim trial.limit == old trial.limit and trial.attempts.size == old trial.attempts.size
-  claim trial.is_unpacked() or not (old trial).is_unpacked()
+  claim is_unpacked(trial) or not is_unpacked(old trial)
   claim every index, attempt in trial.attempts {
     attempt.follows((old trial).attempts[index], baseline.varying)
   }
@@ -426,7 +426,7 @@ fn catch_up(edit trial: Trial, known: ProofOnly<Baseline>, baseline: Baseline, e
   spec outdated = trial
   trial.erratic = baseline.erratic()
   trial.wandering = baseline.wandering()
-  trial.reconsider(baseline.varying, edit store)
+  packing.excuse(edit trial, baseline.varying, edit store)
   prove every index, attempt in trial.attempts { is_true_record(attempt, baseline) } by {
     record_stays_true(outdated.attempts[index], known, attempt, baseline)
   }
@@ -468,7 +468,7 @@ spec fn has_same_runs(trials: [Trial], earlier: [Trial]) -> Bool {
 // Whether each trial that was unpacked still is.
 spec fn stay_unpacked(trials: [Trial], earlier: [Trial]) -> Bool {
   trials.size == earlier.size
-    and every at, trial in trials { trial.is_unpacked() or not earlier[at].is_unpacked() }
+    and every at, trial in trials { is_unpacked(trial) or not is_unpacked(earlier[at]) }
 }
 
 fn Sweep.find_top<E>(edit self, ceiling: Int, run: fn(Request) -> Run fails E) -> Int {
@@ -615,26 +615,27 @@ fn Sweep.attempt<E>(edit self, at: Int, run: fn(Request) -> Run fails E) {
 
 fn Sweep.unpack(edit self, at: Int) {
   claim has_same_runs(@trials, old @trials) and stay_unpacked(@trials, old @trials)
-  claim @trials[at].is_unpacked()
+  claim is_unpacked(@trials[at])
 
-  @trials[at].unpack(@baseline.varying)
+  packing.unpack(edit @trials[at])
+  packing.excuse(edit @trials[at], @baseline.varying, edit @store)
 }
 
 fn Sweep.pack(edit self, at: Int) {
-  proved require 0 <= at < @trials.size and @trials[at].is_unpacked()
+  proved require 0 <= at < @trials.size and is_unpacked(@trials[at])
   claim limits_of(@trials) == limits_of(old @trials)
   claim @runs_on_record() == (old self).runs_on_record()
 
   spec whole = @trials[at]
-  @trials[at].pack(edit @store)
+  packing.pack(edit @trials[at], edit @store)
   prove every index, attempt in @trials[at].attempts {
-    attempt.record() == whole.attempts[index].differences and is_true_record(attempt, @baseline)
+    attempt.in_full() == whole.attempts[index].at_hand() and is_true_record(attempt, @baseline)
   }
 }
 
 fn Sweep.add_limited(edit self, at: Int, made: Run) {
-  proved require 0 <= at < @trials.size and @trials[at].is_unpacked()
-  claim @trials[at].is_unpacked()
+  proved require 0 <= at < @trials.size and is_unpacked(@trials[at])
+  claim is_unpacked(@trials[at])
   claim limits_of(@trials) == limits_of(old @trials)
   claim @runs_on_record() == (old self).runs_on_record() + 1 and @healthy_runs == old @healthy_runs
   claim @trials[at].attempts.last() is some(added)
@@ -656,7 +657,7 @@ fn Sweep.add_limited(edit self, at: Int, made: Run) {
   @trials[at].attempts.push(Attempt {
     ending: made.ending,
     message: made.message(),
-    differences,
+    differences: :unpacked(differences),
     work_killed_after: if should_finish { made.work_killed_after } else { none },
     origin: proof_only(origin),
   })
@@ -666,19 +667,19 @@ fn Sweep.add_limited(edit self, at: Int, made: Run) {
 }
 
 fn Sweep.abridge_latest(edit self, at: Int) {
-  proved require 0 <= at < @trials.size and @trials[at].is_unpacked()
+  proved require 0 <= at < @trials.size and is_unpacked(@trials[at])
   claim has_same_runs(@trials, old @trials) and stay_unpacked(@trials, old @trials)
 
   latest = @trials[at].attempts.size - 1
   edit attempt = @trials[at].attempts[latest]
-  aspects = aspects_of(attempt.differences.first_items(max_remembered_aspects))
+  aspects = aspects_of(attempt.at_hand().first_items(max_remembered_aspects))
   earlier = replace(edit @latest_aspects, aspects)
   spec whole = attempt
   prove is_true_record(whole, @baseline)
   attempt.abridge(earlier)
 
-  prove every one in whole.differences {
-    attempt.differences.has(one) or is_crowded_out(one, attempt, @baseline)
+  prove every one in whole.at_hand() {
+    attempt.at_hand().has(one) or is_crowded_out(one, attempt, @baseline)
   }
 
   prove is_true_record(attempt, @baseline)
