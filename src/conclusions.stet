@@ -14,7 +14,7 @@ type Statement =
 pub type Conclusion { statement: Statement, exhibits: List<Exhibit> }
 
 pub fn Conclusion.of_sweep(done: Sweep) -> Conclusion {
-  findings = done.findings()
+  findings = done.ledger.findings()
   Conclusion {
     statement: :report(report.of_sweep(done), report.verdict(findings)),
     exhibits: delivery.exhibits_for(findings),

@@ -28,7 +28,7 @@ pub fn verdict(findings: [Finding]) -> Verdict {
 
 pub fn of_sweep(done: Sweep) -> Text {
   var lines = introduction(done)
-  findings = done.findings()
+  findings = done.ledger.findings()
   for is_unconfirmed in [false, true] {
     for outcome in Outcome.all {
       group =
@@ -80,12 +80,12 @@ fn printable(lines: [Text]) -> Text {
 }
 
 fn introduction(done: Sweep) -> List<Text> {
-  limits = ranges(done.trials.map(trial => trial.limit))
-  subjects = Set.of(done.baseline.varying.map(aspect => aspect.subject.label())).keys()
+  limits = ranges(done.ledger.trials.map(trial => trial.limit))
+  subjects = Set.of(done.ledger.baseline.varying.map(aspect => aspect.subject.label())).keys()
   var varied = subjects.first_items(max_examples).join(", ")
   if subjects.size > max_examples { varied.add(" and {subjects.size - max_examples} more") }
   var lines: List<Text> = [
-    "Tried limits {limits}, with a timeout of {done.timeout()}, against {done.healthy_runs} healthy runs.",
+    "Tried limits {limits}, with a timeout of {done.timeout()}, against {done.ledger.healthy_runs} healthy runs.",
     if subjects.is_empty() {
       "Healthy output never varied."
     } else {
@@ -93,7 +93,7 @@ fn introduction(done: Sweep) -> List<Text> {
     },
   ]
 
-  if done.work_killed_after is some(time) {
+  if done.ledger.work_killed_after is some(time) {
     lines.push("Background work was killed after {time}, so its later output wasn't compared.")
   }
 

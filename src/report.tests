@@ -63,7 +63,7 @@ test "a flaw that didn't repeat is set apart, and so is what varies" {
     Run { ending: if count == 4 { :killed(9) } else { :exited(0) }, output: printing("{count}") }
   })
 
-  expect verdict(done.findings()).exit_code == 3
+  expect verdict(done.ledger.findings()).exit_code == 3
   expect of_sweep(done) == """
     Tried limits 10-3, with a timeout of 5s, against 3 healthy runs.
     Ignored the parts that varied in: standard output
@@ -221,6 +221,6 @@ test "the report and the exit code say just what the runs did" (scripts: [List<A
   }
 
   expect entries_in(of_sweep(done)).sorted() == expected.keys().sorted()
-  expect verdict(done.findings()).exit_code
+  expect verdict(done.ledger.findings()).exit_code
     == if most_times >= 3 { 1 } else if most_times > 0 { 3 } else { 0 }
 }

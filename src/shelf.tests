@@ -64,7 +64,7 @@ test "the run behind each flaw is held, whatever is excused and whenever" (
   }
 
   expect said_by(:healthy) == "1"
-  for found in done.findings().filter(one => one.outcome.is_flaw) {
+  for found in done.ledger.findings().filter(one => one.outcome.is_flaw) {
     expect found.example.message is not none
     expect said_by(:limited(found.limit, found.example_index)) == found.example.message
   }
@@ -84,7 +84,7 @@ test "a limit's later run takes the place of one that's excused at the next limi
     act.run(number)
   })
 
-  expect done.findings()[0].example_index == 1
+  expect done.ledger.findings()[0].example_index == 1
   expect said_by(:limited(5, 1)) == "5"
 }
 

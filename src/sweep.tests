@@ -10,7 +10,7 @@ fn prints(text: Str) -> Run { Run { output: printing(text) } }
 fn Request.is_below(self, needed: Int) -> Bool { @limit is some(limit) and limit < needed }
 
 fn Sweep.limits(self, outcome: Outcome) -> List<Int> {
-  @trials.filter_map(trial => trial.finding(outcome)?.limit)
+  @ledger.trials.filter_map(trial => trial.finding(outcome)?.limit)
 }
 
 // --- Which runs are made ---
@@ -32,7 +32,7 @@ test "the top doubles until the command works, and no limit is tried twice" {
     Run { ending: :exited(if request.is_below(130) { 1 } else { 0 }) }
   })
 
-  expect sweep.trials.map(trial => trial.limit) == List.filled_by(254, step => 256 - step)
+  expect sweep.ledger.trials.map(trial => trial.limit) == List.filled_by(254, step => 256 - step)
   expect sweep.limits(:worked).last() == 130
 }
 
@@ -42,7 +42,7 @@ test "the search stops at its ceiling" {
     Run { ending: :exited(if request.limit is none { 0 } else { 1 }) }
   })
 
-  expect sweep.trials[0].limit == ceiling
+  expect sweep.ledger.trials[0].limit == ceiling
 }
 
 test "a healthy run that fails ends the sweep" {
@@ -67,7 +67,7 @@ test "a limit is reopened if a later healthy run excuses some of its flaws" {
     prints("{if is_lost { "" } else { "row\n" }}{if is_cold { "cold\n" } else { "" }}")
   })
 
-  expect sweep.trials[0].finding(:false_success) is some(found)
+  expect sweep.ledger.trials[0].finding(:false_success) is some(found)
     and found.times == 3
     and found.out_of == 5
 }
@@ -128,11 +128,11 @@ test "killed work is confirmed as a missing file is" (strikes: List<Bool>, has_c
   })
 
   found = sweeps.map(
-    sweep => sweep.findings().map(one => (one.limit, one.outcome, one.times, one.out_of))
+    sweep => sweep.ledger.findings().map(one => (one.limit, one.outcome, one.times, one.out_of))
   )
 
   expect found[0] == found[1]
-  expect sweeps[0].healthy_runs == sweeps[1].healthy_runs
+  expect sweeps[0].ledger.healthy_runs == sweeps[1].ledger.healthy_runs
 }
 
 test "a late healthy run that leaves work running clears every limit of that, and of nothing else" {
@@ -147,7 +147,7 @@ test "a late healthy run that leaves work running clears every limit of that, an
 
   expect sweep.limits(:worked) == [6, 4, 3]
   expect sweep.limits(:false_success) == [5]
-  expect sweep.findings().all(found => found.example.work_killed_after is none)
+  expect sweep.ledger.findings().all(found => found.example.work_killed_after is none)
 }
 
 // --- Damage beside output that varies ---
@@ -182,7 +182,9 @@ test "damage beside a counter is caught" {
   })
 
   expect sweep.limits(:false_success) == [4, 3]
-  expect sweep.healthy_runs == 100 + 3  // Each run at the second limit is followed by one more.
+
+  // Each run at the second limit is followed by one more.
+  expect sweep.ledger.healthy_runs == 100 + 3
 }
 
 test "damage in a single run is reported, as unconfirmed" {
@@ -194,8 +196,8 @@ test "damage in a single run is reported, as unconfirmed" {
   })
 
   expect sweep.limits(:worked) == [6, 4, 3]
-  expect sweep.trials[1].finding(:false_success)?.is_unconfirmed() == true
-  expect sweep.healthy_runs == 100
+  expect sweep.ledger.trials[1].finding(:false_success)?.is_unconfirmed() == true
+  expect sweep.ledger.healthy_runs == 100
 }
 
 type Noise = shuffled | dice | timings | progress | token
@@ -237,7 +239,7 @@ test "files that are cut short are caught, though their folders have random name
   })
 
   expect sweep.limits(:false_success) == [3]
-  damage = sweep.findings()[3].example.damage.map(one => one.sentence())
+  damage = sweep.ledger.findings()[3].example.damage.map(one => one.sentence())
   expect Set.of(damage.filter_map(sentence => sentence.cut('/').1)) == Set.of([
     "rows200.txt has 101 lines instead of 201",
     "rows300.txt has 101 lines instead of 301",
@@ -271,7 +273,7 @@ test "a line that's repeated in a single run is reported as unconfirmed, as a lo
   })
 
   expect sweep.limits(:worked) == [6, 4, 3]
-  expect sweep.trials[1].finding(:false_success)?.is_unconfirmed() == true
+  expect sweep.ledger.trials[1].finding(:false_success)?.is_unconfirmed() == true
 }
 
 test "a repeated line is excused once a later healthy run has more or fewer of it" {
@@ -310,7 +312,7 @@ test "a different line that's repeated in each limited run is confirmed" {
     prints("cold\n".repeat(count % 2) + rows.join("") + extra)
   })
 
-  expect sweep.trials[3].finding(:false_success)?.times == 3
+  expect sweep.ledger.trials[3].finding(:false_success)?.times == 3
 }
 
 // --- Variation that is in another place in each run ---
@@ -357,7 +359,7 @@ test "wherever chance differences fall, they aren't blamed, and steady damage am
   })
 
   expect sweep.limits(:worked) == [10, 9, 8, 7, 6, 5, 4]
-  expect sweep.trials[7].finding(:false_success)?.is_unconfirmed() == false
+  expect sweep.ledger.trials[7].finding(:false_success)?.is_unconfirmed() == false
 }
 
 test "damage that moves is still confirmed, beside a clock and a log that never settles" {
@@ -372,7 +374,7 @@ test "damage that moves is still confirmed, beside a clock and a log that never 
   })
 
   expect sweep.limits(:worked) == [6, 5, 4]
-  expect sweep.trials[3].finding(:false_success)?.is_unconfirmed() == false
+  expect sweep.ledger.trials[3].finding(:false_success)?.is_unconfirmed() == false
 }
 
 // --- Damage behind many other differences ---
@@ -416,7 +418,7 @@ test "one run's damage is still found behind what a healthy run excuses at a lat
     prints(body.join("") + if request.limit == 4 and tries == 2 { "other\n" } else { "total\n" })
   })
 
-  expect sweep.trials[0].finding(:false_success) is some(found)
+  expect sweep.ledger.trials[0].finding(:false_success) is some(found)
     and found.example_index == 1
     and found.example.damage[0].detail == `lacks "total"`
 }
@@ -445,7 +447,7 @@ test "steady damage is confirmed, however many like differences are excused, and
     prints("{body}{total}{"cold\n".repeat(count % 2)}")
   })
 
-  expect sweep.trials[0].finding(:false_success)?.is_unconfirmed() == false
+  expect sweep.ledger.trials[0].finding(:false_success)?.is_unconfirmed() == false
 }
 
 // Each of `jobs` lines has a timing, and the last line has its numbers swapped if it's damaged.
@@ -480,7 +482,7 @@ test "steady damage is confirmed wherever it lies among chance differences of it
   })
 
   expect sweep.limits(:false_success) == [3]
-  found = sweep.findings()[0]
+  found = sweep.ledger.findings()[0]
   expect not found.is_unconfirmed()
   expect found.example.damage.all(
     one => one.detail.contains("line {struck + 2}") or one.detail.contains("a b {struck}\"")

@@ -287,14 +287,3 @@ pub fn Trial.needs_attempt(self) -> Bool {
         and 0 < outcomes.count(one => one == outcome) < sightings_to_confirm
     )
 }
-
-// A healthy run has left work running too.
-pub fn Trial.excuse_killed_work(edit self) {
-  claim identical(self, Trial { ..old self, attempts: @attempts })
-  claim @attempts.size == old @attempts.size
-  claim every at, attempt in old @attempts {
-    identical(@attempts[at], Attempt { ..attempt, work_killed_after: none })
-  }
-
-  for edit attempt in @attempts { attempt.work_killed_after = none }
-}
