@@ -23,11 +23,10 @@ None.
    its evidence, byte for byte, and no other limited run is there.
 
 Where damage can't be told from variation, the owner has set limits on rules 1 and 2. They're in
-README.md, under "How output is judged".
+README.md, under "How output is judged" and "Allowances for chance". Its "Known limits" says where
+the program still falls short.
 
 ## Other rules
-- Damage that doesn't repeat is reported as unconfirmed, so the limit is neither said to work nor
-  blamed.
 - A file that's left over is damage. If healthy runs leave some too, it counts when three runs at a
   limit leave one that's named like none of theirs. Parts of a name that have a digit all look
   alike.
@@ -41,29 +40,29 @@ README.md, under "How output is judged".
   standard output even if that isn't text.
 - A last line is counted with or without its break. Gaining or losing that break is damage, unless
   healthy runs do so too.
-- A limit with a flaw is rerun until that has been seen three times, or for ten runs in all. It's
-  listed under each flaw that it showed, and then under no harmless outcome.
 - If later healthy runs excuse all the differences that were kept of a run with too many, the limit
   is tried again, within its ten runs.
 - A healthy run that fails ends the test with no report, even midway. Unless `--timeout` is given,
   healthy runs get five minutes, or twice `--linger` if that's longer.
+- The wait for background work ends as soon as it's all gone, and a run that's still waited for at
+  the timeout is hung. Killed work isn't variation, and makes no difference to a run that doesn't
+  exit with 0.
 - A default timeout that's twice `--linger` isn't rounded to whole seconds.
 - "Never started" means that the program couldn't be executed, or that it exited with 127 and the
   first thing it printed was the dynamic loader's complaint.
 - The shell's exit codes that count as a crash are those for SIGILL, SIGTRAP, SIGABRT, SIGBUS,
   SIGFPE and SIGSEGV. A failure is honest whatever files it left.
-- A run that prints more than `--max-output`, on both streams together, is listed as hung.
+- `--max-output` is for both streams together.
 - A run that the terminal stops, for reading it or changing its modes, is listed as hung at once.
 - If a process of a hung run is still alive ten seconds after it was killed, the test ends with no
   report.
-- A false success shows the damage of its first run, and killed work if any of its runs had some.
+- A false success shows the damage of its first run, and then killed work if any of its runs had
+  some. That first run is the one that `--keep` saves.
 - The report spells times its own way, so `--linger 1500ms` is shown as `1.5s`.
 - A command gets an empty TMPDIR of its own, and no core files.
-- The `--input` file is read once, before the first run, so a later change to it reaches no run. If
-  there's no room to copy it then, that's refused as an unreadable file is.
-- Each run's standard input is a copy of its own, so writing to /dev/stdin changes neither the
-  original nor what the next run reads. It has the original's modification time and mode, except
-  that its owner can always read it. A hung run shows it as `input`, beside the copy of the samples.
+- If there's no room to copy the `--input` file, that's refused as an unreadable file is.
+- A run's copy of the input has the original's modification time and mode, except that its owner can
+  always read it. A hung run shows it as `input`, beside the copy of the samples.
 - `--input -` is refused.
 - A relative entry in PATH that has the program in the copy comes before any later entry, even
   though a shell would pass over it. A program that's found from the current folder sees its
@@ -85,6 +84,8 @@ README.md, under "How output is judged".
 - A `--keep` folder that's new but can't be made counts as something that can't be saved. So does a
   name in it that something else has taken meanwhile. A link to nothing, or a path that can't be
   looked up, is refused at the start.
+- A kept run has its files whole, and its empty folders. If it was stopped, it has what it printed
+  until then. If it ended the test, the message about that ends with the `Kept` line.
 - Nothing is kept if the report can't be printed, or if a run can't be killed, even a healthy one.
 - In a kept run, a link may lead out if it's absolute, climbs above the copy, goes by way of a link
   that does either, or has `..` after a name that isn't a folder. Hard links become separate files.

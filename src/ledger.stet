@@ -73,6 +73,11 @@ fn Ledger.learn(edit self, healthy: Output) {
   claim identical(@baseline.others, old @baseline.others + [healthy])
   claim has_same_runs(@trials, old @trials) and stay_unpacked(@trials, old @trials)
   claim @work_killed_after == old @work_killed_after
+  claim every at, trial in @trials {
+    every index, attempt in trial.attempts {
+      attempt.follows((old @trials)[at].attempts[index], @baseline.varying)
+    }
+  }
 
   @healthy_runs += 1
   known = @baseline.varying.size
