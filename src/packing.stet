@@ -35,6 +35,8 @@ pub fn pack(edit trial: Trial, edit store: Store) {
   leading = leading_damage(trial)
   spec whole = trial
   for edit attempt in trial.attempts { pack_attempt(edit attempt, leading, edit store) }
+
+  // Leading damage is seen as often as before, so it still counts.
   prove every aspect in leading { trial.sightings(aspect) == whole.sightings(aspect) } by {
     sightings_agree(trial.attempts, whole.attempts, aspect)
   }
